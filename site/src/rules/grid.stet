@@ -67,6 +67,9 @@ pub proof fn slots_are_distinct(a: Lane, b: Lane) { claim (a.slot() == b.slot())
 pub const all_corners: List<Corner> = list_corners()
 pub const all_lanes: List<Lane> = list_lanes()
 
+pub const neighbors: List<List<Corner>> =
+  all_corners.map(a => all_corners.filter(b => are_neighbors(a, b)))
+
 fn list_corners() -> List<Corner> {
   var corners = List<Corner>()
   for corner in 0..corner_count { corners.push(corner) }

@@ -50,6 +50,10 @@ pub fn Village.street_between(self, a: Corner, b: Corner) -> Street {
   @street(lane_between(a, b) else return :grass)
 }
 
+pub fn Village.lanes_with(self, street: Street) -> List<Lane> {
+  grid.all_lanes.filter(lane => @street(lane) == street)
+}
+
 pub fn Village.set_street(edit self, lane: Lane, street: Street) {
   claim @street(lane) == street and @sites == old @sites
   claim every other: Lane { other == lane or @street(other) == old @street(other) }

@@ -1,0 +1,114 @@
+// The rules of the chase. Only `Game.play` can change a game.
+import ./deliveries { Fed, after_visit, hungry_count, is_fed }
+import ./grid { Corner, Lane, lane_between }
+import ./village { House, Village, bakery, house_count, pond }
+
+pub type Role = baker | goose
+pub type Move = step(Corner) | step_and_shut(Corner) | honk(Lane) | wait
+
+pub type Game {
+  // The village has its gates as they stand now.
+  pub readonly village: Village,
+  pub readonly baker: Corner,
+  pub readonly goose: Corner,
+  pub readonly turn: Role = :baker,
+  pub readonly fed: Fed = deliveries.nobody,
+  pub readonly loaves: Int = house_count,
+}
+  // The basket has one loaf for each house that's still waiting, so no house has taken two.
+  claim @loaves == hungry_count(@fed)
+  // The baker never stands at a door without having delivered there.
+  claim after_visit(@village, @fed, @baker) == @fed
+
+pub fn Game.new(village: Village) -> Game {
+  claim result.loaves == 5 and result.winner() is none
+
+  Game { village, baker: village.sites[bakery], goose: village.sites[pond] }
+}
+
+pub fn Game.winner(self) -> Role? {
+  if @baker == @goose { :goose } else if @loaves == 0 { :baker } else { none }
+}
+
+// The corner of whoever has the turn.
+pub fn Game.mover(self) -> Corner {
+  if @turn == :baker { @baker } else { @goose }
+}
+
+pub fn Game.allows(self, move: Move) -> Bool {
+  if @winner() is not none { return false }
+  match move {
+    :step(to) => to != @goose and @village.street_between(@mover(), to).is_passable
+    :step_and_shut(to) =>
+      @turn == :baker and to != @goose and @village.street_between(@baker, to) == :open_gate
+    :honk(lane) => @turn == :goose and @village.street(lane) == :shut_gate
+    :wait => true
+  }
+}
+
+// Returns false, and changes nothing, if the move isn't allowed.
+pub fn Game.play(edit self, move: Move) -> Bool {
+  claim result == old @allows(move)
+  claim if result { @turn != old @turn } else { identical(self, old self) }
+  claim if old @turn == :baker { @goose == old @goose } else { @baker == old @baker }
+
+  // Nobody passes a shut gate, or leaves the streets.
+  claim @baker == old @baker
+    or (old @village).street_between(old @baker, @baker) is :paved | :open_gate
+  claim @goose == old @goose
+    or (old @village).street_between(old @goose, @goose) is :paved | :open_gate
+
+  // A house is fed when the baker first reaches it, and stays fed.
+  claim @village.sites == old @village.sites
+  claim every house: House {
+    is_fed(@fed, house) == (is_fed(old @fed, house) or @village.sites[house] == @baker)
+  }
+
+  // A street changes only when the baker shuts its gate behind him, or the goose honks it open.
+  claim every lane: Lane {
+    match ((old @village).street(lane), @village.street(lane)) {
+      (:open_gate, :shut_gate) => move == :step_and_shut(@baker) and lane.joins(old @baker, @baker)
+      (:shut_gate, :open_gate) =>
+        move == :honk(lane) and old @turn == :goose and @goose == old @goose
+      (before, after) => before == after
+    }
+  }
+
+  if not @allows(move) { return false }
+  match move {
+    :step(to) if @turn == :goose => @goose = to
+    :step(to) => @walk_baker(to)
+    :step_and_shut(to) => {
+      @village.set_street(lane_between(@baker, to) else panic("a gate is on a lane"), :shut_gate)
+      @walk_baker(to)
+    }
+    :honk(lane) => @village.set_street(lane, :open_gate)
+    :wait => {}
+  }
+
+  @turn = if @turn == :baker { :goose } else { :baker }
+  true
+}
+
+fn Game.walk_baker(edit self, to: Corner) {
+  fed = after_visit(@village, @fed, to)
+  if fed != @fed { @loaves -= 1 }
+  @fed = fed
+  @baker = to
+}
+
+// The game as it would be after a move, which has to be allowed.
+pub fn Game.after(self, move: Move) -> Game {
+  var next = copy self
+  if not next.play(move) { panic("that move isn't allowed") }
+  next
+}
+
+// Every move that's allowed now.
+pub fn Game.moves(self) -> List<Move> {
+  var moves = List<Move>()
+  for to in grid.neighbors[@mover()] { moves.extend([:step(to), :step_and_shut(to)]) }
+  for lane in @village.lanes_with(:shut_gate) { moves.push(:honk(lane)) }
+  moves.push(:wait)
+  moves.filter(move => @allows(move))
+}

@@ -1,0 +1,46 @@
+import ./samples { hamlet, lane, played, wandered }
+
+test "the baker moves first, and then they take turns" {
+  game = played(hamlet(), [:step(13), :step(16), :wait])
+  expect (game.baker, game.goose, game.turn) == (13, 16, :goose)
+}
+
+test "a shut gate stops both of them, until the goose spends a turn honking it open" {
+  var game = played(hamlet(), [:step(15), :step(16), :step_and_shut(14), :step(15), :wait])
+  expect not game.play(:step(14))
+  expect game.play(:honk(lane(14, 15)))
+  expect (game.goose, game.turn) == (15, :baker)
+  expect game.after(:wait).after(:step(14)).winner() == :goose
+
+  shut_out = played(hamlet(), [:step_and_shut(15), :wait])
+  expect shut_out.moves() == [:step(8), :step(16), :step(21), :wait]
+}
+
+test "only the baker shuts gates" {
+  game = played(hamlet(), [:step(13), :step(16), :wait, :step(15), :wait])
+  expect game.allows(:step(14)) and not game.allows(:step_and_shut(14))
+}
+
+test "the baker can't walk into the goose" {
+  expect not played(hamlet(), [:step(15), :step(16)]).allows(:step(16))
+}
+
+test "a house takes one loaf, however often the baker calls" {
+  expect played(hamlet(), [:step(8), :wait, :wait, :wait, :step(14), :wait, :step(8)]).loaves == 4
+}
+
+test "the fifth loaf wins, and ends the game" {
+  var game = Game(hamlet())
+  route: List<Corner> = [8, 14, 21, 14, 13, 6]
+  for corner in route { game = game.after(:step(corner)).after(:wait) }
+  expect game.winner() is none
+  expect game.after(:step(0)).winner() == :baker
+  expect game.after(:step(0)).moves() == []
+}
+
+test "every allowed move is listed" (seed: u32, turns: u8) {
+  game = wandered(seed, turns)
+  steps = grid.all_corners.flat_map(to => [Move.step(to), Move.step_and_shut(to)])
+  every_move = steps + grid.all_lanes.map(gate => Move.honk(gate)) + [Move.wait]
+  expect game.moves() == every_move.filter(move => game.allows(move))
+}

@@ -1,0 +1,56 @@
+// Villages and games for the other tests to use.
+import random
+import ./game { Game, Move }
+import ./grid { Corner, Lane, lane_between }
+import ./village { Street, Village, landmark_count }
+
+pub fn lane(a: Corner, b: Corner) -> Lane { lane_between(a, b) else panic("they aren't neighbors") }
+
+pub fn pave(edit village: Village, path: [Corner]) {
+  for i in 1..path.size { village.set_street(lane(path[i - 1], path[i]), :paved) }
+}
+
+// A loop of four with a gate across it, and two tails. The baker starts at 14, the goose at 17,
+// and the houses are at 8, 21, 13, 6 and 0.
+//
+//      0
+//     /
+//    6       8
+//     \     / \
+//     13--14-g-15--16--17
+//           \ /
+//           21
+pub fn hamlet() -> Village {
+  var village = Village.on_grass([8, 21, 13, 6, 0, 14, 17]) else panic("the sites are distinct")
+  pave(edit village, [0, 6, 13, 14, 8, 15, 16, 17])
+  pave(edit village, [14, 21, 15])
+  village.set_street(lane(14, 15), :open_gate)
+  village
+}
+
+pub fn played(village: Village, moves: [Move]) -> Game {
+  var game = Game(village)
+  for move in moves { game = game.after(move) }
+  game
+}
+
+// Any village that someone could draw, whether or not its streets join up.
+pub fn scribble(seed: u32) -> Village {
+  var rng = random.new(seed)
+  var village = Village.on_grass(rng.sample(grid.all_corners, landmark_count))
+    else panic("a sample has no repeats")
+  streets: List<Street> = [:grass, :grass, :paved, :paved, :paved, :open_gate, :shut_gate]
+  for place in grid.all_lanes { village.set_street(place, streets[rng.below(streets.size)]) }
+  village
+}
+
+// A game after some random moves, none of which ends it.
+pub fn wandered(seed: u32, turns: Int) -> Game {
+  var rng = random.new(seed), game = Game(scribble(seed))
+  for _ in 0..turns {
+    next = game.after(rng.choice(game.moves()) else panic("waiting is allowed"))
+    if next.winner() is none { game = next }
+  }
+
+  game
+}
