@@ -50,6 +50,11 @@ pub fn Village.street_between(self, a: Corner, b: Corner) -> Street {
   @street(lane_between(a, b) else return :grass)
 }
 
+// Whether someone can get from one corner to the other in a turn, by stepping or by waiting.
+pub fn Village.is_within_a_step(self, from: Corner, to: Corner) -> Bool {
+  from == to or @street_between(from, to).is_passable
+}
+
 pub fn Village.lanes_with(self, street: Street) -> List<Lane> {
   grid.all_lanes.filter(lane => @street(lane) == street)
 }

@@ -1,0 +1,193 @@
+// Solves the chase for one arrangement of the gates, by working backward from the catch.
+//
+// Round n holds every position from which the goose, moving next, can force a catch within n turns.
+// Each round follows from the last, and once a round adds nothing, no later one could.
+import ./corner_set { CornerSet }
+import ./deliveries { Fed, after_visit, everybody, fed_count }
+import ./grid { Corner, corner_count }
+import ./pursuit { baker_is_cornered, goose_can_force }
+import ./survey { Survey }
+import ./village { Village }
+
+// The goose's winning corners, by who has been fed and then by where the baker is.
+type Round = List<List<CornerSet>>
+
+pub type Solution { pub readonly village: Village, rounds: List<Round> }
+  claim @rounds.size > 0
+  claim every turns in 0..@rounds.size { is_round(@rounds[turns], @village, turns) }
+  claim has_settled(@village, @rounds.size - 1)
+
+spec fn is_round(round: [List<CornerSet>], village: Village, turns: Int) -> Bool {
+  round.size == fed_count and every fed: Fed { is_layer(round[fed], village, fed, turns) }
+}
+
+spec fn is_layer(layer: [CornerSet], village: Village, fed: Fed, turns: Int) -> Bool {
+  layer.size == corner_count and every baker: Corner {
+    every goose: Corner {
+      layer[baker].has(goose) == goose_can_force(village, fed, baker, goose, turns)
+    }
+  }
+}
+
+// One more turn would win the goose no new position.
+spec fn has_settled(village: Village, turns: Int) -> Bool {
+  every fed: Fed {
+    every baker: Corner {
+      every goose: Corner {
+        goose_can_force(village, fed, baker, goose, turns + 1)
+          == goose_can_force(village, fed, baker, goose, turns)
+      }
+    }
+  }
+}
+
+pub fn solve(village: Village) -> Solution {
+  claim identical(result.village, village)
+
+  survey = Survey(village)
+  var rounds: List<Round> = [List.filled(fed_count, List.filled(corner_count, CornerSet.empty()))]
+  loop {
+    invariant rounds.size > 0
+    invariant every turns in 0..rounds.size { is_round(rounds[turns], village, turns) }
+
+    last = rounds.size - 1
+    next = next_round(survey, rounds[last], proof_only(village), proof_only(last))
+    if next == rounds[last] { return Solution { village, rounds } }
+    rounds.push(next)
+  }
+}
+
+fn next_round(
+  survey: Survey,
+  last: Round,
+  village: ProofOnly<Village>,
+  turns: ProofOnly<Int>,
+) -> Round {
+  proved require turns >= 0 and survey.describes(village) and is_round(last, village, turns)
+  claim is_round(result, village, turns + 1)
+
+  List.filled_by(
+    fed_count,
+    fed => List.filled_by(
+      corner_count,
+      baker => winning_corners(survey, last, u8(fed), baker, village, turns),
+    ),
+  )
+}
+
+// The corners from which the goose can either reach the baker or corner him.
+fn winning_corners(
+  survey: Survey,
+  last: Round,
+  fed: Fed,
+  baker: Corner,
+  village: ProofOnly<Village>,
+  turns: ProofOnly<Int>,
+) -> CornerSet {
+  proved require turns >= 0 and survey.describes(village) and is_round(last, village, turns)
+  claim every goose: Corner {
+    result.has(goose) == goose_can_force(village, fed, baker, goose, turns + 1)
+  }
+
+  if fed == everybody { return CornerSet.empty() }
+  within_a_step_of(survey, cornering_corners(survey, last, fed, baker, village, turns).plus(baker))
+}
+
+// The corners where the goose wins even though it's the baker's turn.
+fn cornering_corners(
+  survey: Survey,
+  last: Round,
+  fed: Fed,
+  baker: Corner,
+  village: ProofOnly<Village>,
+  turns: ProofOnly<Int>,
+) -> CornerSet {
+  proved require turns >= 0 and survey.describes(village) and is_round(last, village, turns)
+  claim every goose: Corner {
+    result.has(goose) == baker_is_cornered(village, fed, baker, goose, turns)
+  }
+
+  var corners = CornerSet.full()
+  exits = survey.exits[baker].list
+  for at, to in exits {
+    invariant every goose: Corner {
+      corners.has(goose) == every tried in exits[..at] {
+        tried == goose
+          or goose_can_force(village, after_visit(village, fed, tried), tried, goose, turns)
+      }
+    }
+
+    corners = corners.intersection(last[survey.visits[fed][to]][to].plus(to))
+  }
+
+  corners
+}
+
+fn within_a_step_of(survey: Survey, targets: CornerSet) -> CornerSet {
+  proved require survey.exits.size == corner_count
+  claim every from: Corner { result.has(from) == survey.exits[from].set.overlaps(targets) }
+
+  var corners = CornerSet.empty()
+  for from in 0..corner_count {
+    invariant every c: Corner {
+      corners.has(c) == (c < from and survey.exits[c].set.overlaps(targets))
+    }
+
+    if survey.exits[from].set.overlaps(targets) { corners = corners.plus(from) }
+  }
+
+  corners
+}
+
+// The fewest turns in which the goose, moving next, can force a catch. It's none if it never can.
+pub fn Solution.turns_to_catch(self, fed: Fed, baker: Corner, goose: Corner) -> Int? {
+  claim match result {
+    some(turns) => goose_can_force(@village, fed, baker, goose, turns)
+      and every fewer in 0..turns { not goose_can_force(@village, fed, baker, goose, fewer) }
+    none => every turns: Size { not goose_can_force(@village, fed, baker, goose, turns) }
+  }
+
+  prove every turns: Size {
+    if turns >= @rounds.size - 1 {
+      goose_can_force(@village, fed, baker, goose, turns)
+        == goose_can_force(@village, fed, baker, goose, @rounds.size - 1)
+    }
+  } by {
+    stays_settled(@village, @rounds.size - 1, turns, fed, baker, goose)
+  }
+
+  @rounds.find_where(round => round[fed][baker].has(goose))
+}
+
+proof fn stays_settled(
+  village: Village,
+  settled: Int,
+  turns: Int,
+  fed: Fed,
+  baker: Corner,
+  goose: Corner,
+) {
+  require 0 <= settled <= turns and has_settled(village, settled)
+  claim has_settled(village, turns)
+  claim goose_can_force(village, fed, baker, goose, turns)
+    == goose_can_force(village, fed, baker, goose, settled)
+
+  if turns > settled {
+    stays_settled(village, settled, turns - 1, fed, baker, goose)
+    settles_again(village, turns - 1)
+  }
+}
+
+proof fn settles_again(village: Village, turns: Int) {
+  require turns >= 0 and has_settled(village, turns)
+  claim has_settled(village, turns + 1)
+
+  prove every fed: Fed {
+    every baker: Corner {
+      every goose: Corner {
+        baker_is_cornered(village, fed, baker, goose, turns + 1)
+          == baker_is_cornered(village, fed, baker, goose, turns)
+      }
+    }
+  }
+}
