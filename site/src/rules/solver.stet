@@ -9,11 +9,13 @@ import ./pursuit { baker_is_cornered, goose_can_force }
 import ./survey { Survey }
 import ./village { Village }
 
+part solver_lemmas
+
 // The goose's winning corners, by who has been fed and then by where the baker is.
 type Round = List<List<CornerSet>>
 
-pub type Solution { pub readonly village: Village, rounds: List<Round> }
-  claim @rounds.size > 0
+pub type Solution { pub readonly village: Village, survey: Survey, rounds: List<Round> }
+  claim @survey.describes(@village) and @rounds.size > 0
   claim every turns in 0..@rounds.size { is_round(@rounds[turns], @village, turns) }
   claim has_settled(@village, @rounds.size - 1)
 
@@ -29,16 +31,21 @@ spec fn is_layer(layer: [CornerSet], village: Village, fed: Fed, turns: Int) -> 
   }
 }
 
-// One more turn would win the goose no new position.
-spec fn has_settled(village: Village, turns: Int) -> Bool {
+// Wherever the goose can force a catch in `turns`, it can in `limit`.
+spec fn wins_no_more(village: Village, turns: Int, limit: Int) -> Bool {
   every fed: Fed {
     every baker: Corner {
       every goose: Corner {
-        goose_can_force(village, fed, baker, goose, turns + 1)
-          == goose_can_force(village, fed, baker, goose, turns)
+        if goose_can_force(village, fed, baker, goose, turns) {
+          goose_can_force(village, fed, baker, goose, limit)
+        }
       }
     }
   }
+}
+
+spec fn has_settled(village: Village, turns: Int) -> Bool {
+  wins_no_more(village, turns + 1, turns)
 }
 
 pub fn solve(village: Village) -> Solution {
@@ -52,7 +59,7 @@ pub fn solve(village: Village) -> Solution {
 
     last = rounds.size - 1
     next = next_round(survey, rounds[last], proof_only(village), proof_only(last))
-    if next == rounds[last] { return Solution { village, rounds } }
+    if next == rounds[last] { return Solution { village, survey, rounds } }
     rounds.push(next)
   }
 }
@@ -141,53 +148,33 @@ fn within_a_step_of(survey: Survey, targets: CornerSet) -> CornerSet {
 
 // The fewest turns in which the goose, moving next, can force a catch. It's none if it never can.
 pub fn Solution.turns_to_catch(self, fed: Fed, baker: Corner, goose: Corner) -> Int? {
-  claim match result {
-    some(turns) => goose_can_force(@village, fed, baker, goose, turns)
-      and every fewer in 0..turns { not goose_can_force(@village, fed, baker, goose, fewer) }
-    none => every turns: Size { not goose_can_force(@village, fed, baker, goose, turns) }
-  }
-
-  prove every turns: Size {
-    if turns >= @rounds.size - 1 {
-      goose_can_force(@village, fed, baker, goose, turns)
-        == goose_can_force(@village, fed, baker, goose, @rounds.size - 1)
+  claim if result is some(turns) { goose_can_force(@village, fed, baker, goose, turns) }
+  claim every turns: Size {
+    if goose_can_force(@village, fed, baker, goose, turns) {
+      result is some(fewest) and fewest <= turns
     }
-  } by {
-    stays_settled(@village, @rounds.size - 1, turns, fed, baker, goose)
   }
 
+  proof last_round_is_enough(@village, @rounds.size - 1)
   @rounds.find_where(round => round[fed][baker].has(goose))
 }
 
-proof fn stays_settled(
-  village: Village,
-  settled: Int,
-  turns: Int,
-  fed: Fed,
-  baker: Corner,
-  goose: Corner,
-) {
-  require 0 <= settled <= turns and has_settled(village, settled)
-  claim has_settled(village, turns)
-  claim goose_can_force(village, fed, baker, goose, turns)
-    == goose_can_force(village, fed, baker, goose, settled)
-
-  if turns > settled {
-    stays_settled(village, settled, turns - 1, fed, baker, goose)
-    settles_again(village, turns - 1)
-  }
-}
-
-proof fn settles_again(village: Village, turns: Int) {
-  require turns >= 0 and has_settled(village, turns)
-  claim has_settled(village, turns + 1)
-
-  prove every fed: Fed {
-    every baker: Corner {
-      every goose: Corner {
-        baker_is_cornered(village, fed, baker, goose, turns + 1)
-          == baker_is_cornered(village, fed, baker, goose, turns)
-      }
+// The same, when it's the baker who moves next.
+pub fn Solution.turns_left(self, fed: Fed, baker: Corner, goose: Corner) -> Int? {
+  claim if result is some(turns) { baker_is_cornered(@village, fed, baker, goose, turns) }
+  claim every turns: Size {
+    if baker_is_cornered(@village, fed, baker, goose, turns) {
+      result is some(fewest) and fewest <= turns
     }
   }
+
+  proof last_round_is_enough(@village, @rounds.size - 1)
+  for turns, round in @rounds {
+    invariant every fewer in 0..turns { not baker_is_cornered(@village, fed, baker, goose, fewer) }
+
+    corners = cornering_corners(@survey, round, fed, baker, proof_only(@village), proof_only(turns))
+    if corners.has(goose) { return turns }
+  }
+
+  none
 }

@@ -1,0 +1,59 @@
+// Which corners are shaded. Nothing is kept from one call to the next, so shading can't outlive the
+// streets and gates that it was worked out for.
+import ./deliveries { after_visit }
+import ./game { Game }
+import ./grid { Corner, corner_count }
+import ./pursuit { baker_is_cornered, goose_can_force }
+import ./solver { Solution, solve }
+
+// With the baker on this corner, the goose can force a catch within this many turns. He's taken to
+// have just stepped there, unless he's there already and it's his turn, when he may still run.
+pub spec fn is_trap(game: Game, corner: Corner, turns: Int) -> Bool {
+  if game.winner() is not none or corner == game.goose { return false }
+  if corner == game.baker and game.turn == :baker {
+    return baker_is_cornered(game.village, game.fed, corner, game.goose, turns)
+  }
+
+  goose_can_force(
+    game.village,
+    after_visit(game.village, game.fed, corner),
+    corner,
+    game.goose,
+    turns,
+  )
+}
+
+// For each corner, the fewest turns that the goose needs, or none if the corner isn't a trap.
+pub fn shading(game: Game) -> List<Int?> {
+  claim result.size == corner_count
+
+  // A corner is shaded only when the goose can force a catch.
+  claim every corner: Corner {
+    if result[corner] is some(turns) { is_trap(game, corner, turns) }
+  }
+
+  // No trap is left looking safe, or looking slower than it is.
+  claim every corner: Corner {
+    every turns: Size {
+      if is_trap(game, corner, turns) { result[corner] is some(fewest) and fewest <= turns }
+    }
+  }
+
+  solution = solve(game.village)
+  List.filled_by(corner_count, corner => trap_at(game, solution, corner))
+}
+
+fn trap_at(game: Game, solution: Solution, corner: Corner) -> Int? {
+  proved require identical(solution.village, game.village)
+  claim if result is some(turns) { is_trap(game, corner, turns) }
+  claim every turns: Size {
+    if is_trap(game, corner, turns) { result is some(fewest) and fewest <= turns }
+  }
+
+  if game.winner() is not none or corner == game.goose { return none }
+  if corner == game.baker and game.turn == :baker {
+    return solution.turns_left(game.fed, corner, game.goose)
+  }
+
+  solution.turns_to_catch(after_visit(game.village, game.fed, corner), corner, game.goose)
+}

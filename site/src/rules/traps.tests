@@ -1,0 +1,53 @@
+import ./samples { hamlet, played, wandered }
+
+fn shaded(game: Game) -> List<(Int, Int)> {
+  turns = shading(game)
+  grid.all_corners.filter_map(corner => (Int(corner), try turns[corner]))
+}
+
+test "with the gate open, every corner of the hamlet is a trap" {
+  game = played(hamlet(), [:wait, :step(16)])
+
+  // From 15, the goose covers both ways out of 8 and 21.
+  expect shaded(game) == [(0, 5), (6, 5), (8, 2), (13, 5), (14, 5), (15, 1), (17, 1), (21, 2)]
+}
+
+test "with the gate shut, only corners too far from the loop, or too near the goose, are traps" {
+  game = played(hamlet(), [:step(15), :step(16), :step_and_shut(14)])
+  expect shaded(game) == [(0, 6), (6, 6), (15, 1), (17, 1)]
+}
+
+test "the baker's own corner isn't shaded while he still has time to run" {
+  game = played(hamlet(), [:step_and_shut(15), :step(16)])
+  expect shading(game)[15] is none
+  expect shading(game.after(:wait))[15] == 1
+}
+
+test "nothing is shaded once the game is over" {
+  expect shaded(played(hamlet(), [:step(15), :step(16), :wait, :step(15)])) == []
+}
+
+// Plays out every line by the game's own rules, sharing nothing with the solver or its definition.
+fn ends_in_a_catch(game: Game, turns: Int) -> Bool {
+  if game.winner() is some(winner) { return winner == :goose }
+  if turns == 0 { return false }
+  moves = game.moves().filter(move => move is :step(_) | :wait)
+  match game.turn {
+    :goose => moves.any(move => ends_in_a_catch(game.after(move), turns - 1))
+    :baker => moves.all(move => ends_in_a_catch(game.after(move), turns))
+  }
+}
+
+test "the shading agrees with playing the game out" (seed: u32, moves: u8) {
+  game = wandered(seed, moves)
+  traps = shading(game)
+  for turns in 1..=3 {
+    expect ends_in_a_catch(game, turns) == (traps[game.baker] is some(needed) and needed <= turns)
+    for move in game.moves() {
+      if game.turn == :baker and move is :step(to) {
+        expect ends_in_a_catch(game.after(move), turns)
+          == (traps[to] is some(needed) and needed <= turns)
+      }
+    }
+  }
+}
