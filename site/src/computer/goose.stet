@@ -1,0 +1,17 @@
+// The computer's goose. It always does the same thing in the same position, so it can be outwitted.
+import ../rules/game { Game, Move }
+import ./atlas { Atlas }
+import ./routes { unreachable }
+
+// It goes for the quickest forced catch, and otherwise gets as close as it can. It never sits on a
+// doorstep, which would spoil the baker's game without winning its own.
+pub fn choose(game: Game, edit atlas: Atlas) -> Move {
+  require game.turn == :goose and game.winner() is none
+
+  best = game.moves().min_by(move => {
+    outlook = atlas.outlook(game.after(move))
+    (outlook.catch_in else unreachable, outlook.lead)
+  })
+
+  best else panic("waiting is always allowed")
+}
