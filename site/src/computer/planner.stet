@@ -1,0 +1,61 @@
+// Looks for a way to deliver every loaf against the computer's goose. That gives hints, sets par,
+// and shows that a generated village can be won. It keeps only the likeliest lines, so it can miss
+// a win.
+import ../rules/game { Game, Move }
+import ../rules/grid
+import ./atlas { Atlas }
+import ./goose
+import ./routes { distances, hungry_doors }
+
+const lines_kept = 40
+const most_turns = 60
+
+// A drawn village can have dozens of gates, and each arrangement of them has to be solved.
+const most_charts = 200
+
+type Line { game: Game, moves: List<Move> }
+
+// Returns the baker's moves, in order.
+pub fn winning_moves(game: Game) -> List<Move>? {
+  require game.turn == :baker
+
+  walks = grid.all_corners.map(from => distances(game.village, from, 0))
+  var atlas = Atlas(), seen = Set<Game>()
+  var lines: List<Line> = [Line { game, moves: [] }]
+  for _ in 0..most_turns {
+    var longer = List<Line>()
+    for line in lines {
+      if atlas.chart_count() > most_charts { return none }
+      for next in line.continuations(edit atlas) {
+        if next.game.winner() == :baker { return next.moves }
+        if seen.add(next.game) { longer.push(next) }
+      }
+    }
+
+    lines = longer.sorted_by(line => walk_left(line.game, walks))
+    lines.truncate(lines_kept)
+  }
+
+  none
+}
+
+// Each move that the baker survives, with the goose's reply played.
+fn Line.continuations(self, edit atlas: Atlas) -> List<Line> {
+  @game.moves().filter_map(move => {
+    var game = @game.after(move)
+    if game.winner() is none { game = game.after(goose.choose(game, edit atlas)) }
+    if game.winner() == :goose { none } else { Line { game, moves: @moves + [move] } }
+  })
+}
+
+// The length of the rest of his round, if he always went to the nearest door and met no goose.
+fn walk_left(game: Game, walks: [List<Int>]) -> Int {
+  var doors = hungry_doors(game), at = game.baker, total = 0
+  while doors.min_by(door => walks[at][door]) is some(nearest) {
+    total += walks[at][nearest]
+    at = nearest
+    doors.retain(door => door != at)
+  }
+
+  total
+}
