@@ -95,3 +95,5 @@ pub fn name(corner: Corner) -> Text {
   letter = ["A", "B", "C", "D", "E"][row(corner)]
   "{letter}{column(corner) / 2 + 1}"
 }
+
+pub fn Lane.name(self) -> Text { "{name(@low)}-{name(@high)}" }
