@@ -1,0 +1,36 @@
+import ../rules/samples { hamlet }
+
+fn bout_after(side: Side, moves: [Move]) -> Bout {
+  var bout = Bout(hamlet(), side)
+  for move in moves { _ = bout.play(move) }
+  bout
+}
+
+fn undone(side: Side, moves: [Move]) -> Bout {
+  var bout = bout_after(side, moves)
+  bout.undo()
+  bout
+}
+
+test "a refused move isn't recorded" {
+  expect bout_after(:both, [:step(31)]) == Bout(hamlet(), :both)
+}
+
+test "undo goes back to the person's last turn" {
+  moves: List<Move> = [:step(8), :step(16), :step(14), :step(15)]
+  expect undone(:baker, moves) == bout_after(:baker, moves[..2])
+  expect undone(:baker, moves[..3]) == bout_after(:baker, moves[..2])
+  expect undone(:goose, moves[..3]) == bout_after(:goose, moves[..1])
+  expect undone(:both, moves) == bout_after(:both, moves[..3])
+}
+
+test "the computer's opening move can't be undone" {
+  expect not bout_after(:goose, [:step(8)]).can_undo()
+  expect undone(:goose, [:step(8)]).game.baker == 8
+}
+
+test "idle turns count from the last delivery" {
+  expect bout_after(:both, [:wait, :wait, :wait, :wait]).idle_turns() == 2
+  expect bout_after(:both, [:wait, :wait, :step(8), :wait]).idle_turns() == 0
+  expect bout_after(:both, [:step(8), :wait, :step(14), :wait, :step(8)]).idle_turns() == 2
+}

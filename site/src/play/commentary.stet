@@ -1,0 +1,64 @@
+// What the page says about a bout.
+import ../rules/game { Game, Move }
+import ../rules/grid { Corner }
+import ../rules/village { Landmark }
+import ./bout { Bout, Turn }
+
+const landmark_names = [
+  "red house", "blue house", "yellow house", "pink house", "green house", "bakery", "pond",
+]
+
+pub fn landmark_name(landmark: Landmark) -> Str { landmark_names[landmark] }
+
+pub fn headline(bout: Bout) -> Str {
+  match (bout.game.winner(), bout.game.turn, bout.awaits_person()) {
+    (some(:baker), _, _) => "Every loaf delivered!"
+    (some(:goose), _, _) => "Honk! The baker is caught."
+    (none, :baker, true) => "Your move, baker"
+    (none, :goose, true) => "Your move, goose"
+    (none, :baker, false) => "The baker hurries on…"
+    (none, :goose, false) => "The goose is coming…"
+  }
+}
+
+// `catch_in` is the shading of the baker's own corner.
+pub fn verdict(bout: Bout, catch_in: Int?) -> Text {
+  if bout.game.winner() is some(winner) {
+    return "The {winner.name} wins in {bout.turns_taken(winner).with_noun("turn", "turns")}."
+  }
+
+  turns = catch_in else return "With the gates as they stand, the baker can get away."
+  "Trapped! With the gates as they stand, the goose can catch him in {turns.with_noun("turn", "turns")}."
+}
+
+// What the control for a move is called.
+pub fn label(game: Game, move: Move) -> Text {
+  match move {
+    :step(to) if to == game.baker => "Catch the baker"
+    :step(to) => "Step {heading(game, to)}"
+    :step_and_shut(to) => "Step {heading(game, to)} and shut the gate"
+    :honk(lane) => "Honk open the gate at {lane.name()}"
+    :wait => "Wait"
+  }
+}
+
+pub fn report(turn: Turn) -> Text {
+  game = turn.before
+  deed = match turn.move {
+    :step(to) if to == game.baker => "pounced"
+    :step(to) => "went {heading(game, to)}"
+    :step_and_shut(_) => "shut a gate behind him"
+    :honk(_) => "honked a gate open"
+    :wait => "waited"
+  }
+
+  if turn.is_delivery() and game.village.house_at(game.after(turn.move).baker) is some(house) {
+    return "The baker {deed} and fed the {landmark_name(house)}."
+  }
+
+  "The {game.turn.name} {deed}."
+}
+
+fn heading(game: Game, to: Corner) -> Text {
+  (grid.direction_between(game.mover(), to) else panic("a step is to a neighbor")).name
+}
