@@ -7,11 +7,17 @@
   --radius: 10px;
 }
 
-body { background: light-dark(#faf2df, #221c17); }
+html, body { background: light-dark(#faf2df, #221c17); }
 
 @media (prefers-reduced-motion: reduce) {
   *, ::before {
     animation: none !important;
     transition: none !important;
   }
+}
+
+.buttons {
+  display: grid;
+  grid-template-columns: 1fr 1fr;
+  gap: 0.5rem;
 }

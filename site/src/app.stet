@@ -1,10 +1,15 @@
 import ./map/board { Board }
-import ./rules/game { Game }
-import ./rules/postcode
-
-const first_village =
-  postcode.decode("MVafXHDRBUFWRhVFSUQFFUVYAkQUkREU") else panic("it's a whole village")
+import ./play/chase
+import ./play/chase_panel { ChasePanel }
+import ./play/move_targets { MoveTargets }
 
 view Page() {
-  <main class="flow"><Board game={Game(first_village)}></Board></main>
+  <main>
+    <header>
+      <h1>"The Goose " <i>"and the"</i> " Baker"</h1>
+      <p>"Five loaves to deliver. One goose with other plans."</p>
+    </header>
+    <Board game={chase.bout.game}><MoveTargets/></Board>
+    <aside class="stack"><ChasePanel/></aside>
+  </main>
 }

@@ -5,6 +5,7 @@
   border-radius: 18px;
   background: #afd17f;
   box-shadow: 0 0 0 3px #6f9450, 0 10px 28px #3c2a1433;
+  outline: none;
   user-select: none;
 }
 

@@ -2,7 +2,7 @@
 import ../rules/game { Game, Role }
 import ../rules/grid { Corner }
 import ../rules/traps { shading }
-import ./figures { Baker, Goose }
+import ./figures { Figure }
 import ./landmarks { Landmarks }
 import ./layout { position }
 import ./scenery { Scenery }
@@ -12,7 +12,7 @@ pub view Board(game: Game, children: view()) {
   // The shading is derived from the very game that's drawn, so the two can't fall out of step.
   live turns_to_catch = shading(game)
 
-  <div class="board">
+  <div class="board" tabindex="-1">
     <svg
       viewBox="0 0 {layout.width} {layout.height}"
       role="img"
@@ -72,10 +72,7 @@ view Piece(role: Role, corner: Corner, rival: Corner) {
   >
     <g class="facing" class.left={faces_left}>
       <g class="hop" key={corner}>
-        match role {
-          :baker => <Baker/>
-          :goose => <Goose/>
-        }
+        <Figure role={role}/>
       </g>
     </g>
   </g>

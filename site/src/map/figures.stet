@@ -1,6 +1,19 @@
 // The two characters and a loaf. Each faces right, and is drawn around the origin.
+import ../rules/game { Role }
 
-pub view Baker() {
+pub view Figure(role: Role) {
+  match role {
+    :baker => <Baker/>
+    :goose => <Goose/>
+  }
+}
+
+// A figure on its own, outside the map.
+pub view Portrait(role: Role) {
+  <svg viewBox="-32 -57 68 80" aria-hidden="true"><Figure role={role}/></svg>
+}
+
+view Baker() {
   <g stroke="#43302b" stroke-width="1.6" stroke-linejoin="round" stroke-linecap="round">
     <ellipse cy="15" rx="18" ry="5" fill="#0003" stroke="none"/>
     <path d="M-6 6v8h4M6 6v8h4" fill="none" stroke-width="5"/>
@@ -15,7 +28,7 @@ pub view Baker() {
   </g>
 }
 
-pub view Goose() {
+view Goose() {
   <g stroke="#43302b" stroke-width="1.6" stroke-linejoin="round" stroke-linecap="round">
     <ellipse cy="15" rx="21" ry="5" fill="#0003" stroke="none"/>
     <path d="M-5 4l-2 10h6M4 4l2 10h6" fill="none" stroke="#ee8a1c" stroke-width="3.4"/>

@@ -18,7 +18,9 @@ pub view Landmarks(game: Game) {
       stroke-linejoin="round"
       data-site={grid.name(corner)}
     >
-      <path d="M0 5v24" stroke="#f0e0b6" stroke-width="9" stroke-dasharray="6 3"/>
+      // A garden path shows which corner the landmark belongs to.
+      <path d="M0 1v30" stroke="#b7a26c" stroke-width="14"/>
+      <path d="M0 1v32" stroke="#f3e4bb" stroke-width="10" stroke-dasharray="7 1.5"/>
       if House.of(landmark) is some(house) {
         <Cottage roof={roofs[house]} has_bread={is_fed(game.fed, house)}/>
       } else if landmark == bakery {
@@ -32,10 +34,6 @@ pub view Landmarks(game: Game) {
 
 view Cottage(roof: Literal, has_bread: Bool) {
   <g class="house" class.fed={has_bread}>
-    // The ring marks the corner that the baker has to reach.
-    if not has_bread {
-      <circle cy="52" r="20" fill="none" stroke={roof} stroke-width="5"/>
-    }
     <ellipse cy="1" rx="27" ry="5" fill="#0002" stroke="none"/>
     <path d="M-17-36v-16h8v16" fill="#b9806a"/>
     <path d="M-21 0v-26h42v26z" fill="#fff6e0"/>

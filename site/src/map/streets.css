@@ -1,6 +1,6 @@
 .leaf {
   fill: #fffaf0;
-  transform: scaleX(-0.7) skewY(14deg);
+  transform: scaleX(-0.85) skewY(14deg);
   transition: transform 0.3s 0.15s, fill 0.3s 0.15s;
 }
 

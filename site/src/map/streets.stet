@@ -44,7 +44,7 @@ pub view Gate(is_shut: Bool) {
   <g class="gate" class.shut={is_shut} stroke="#43302b" stroke-width="1.4" stroke-linejoin="round">
     for side in [1, -1] {
       <g transform="scale({side} 1) translate(-19 0)">
-        <g class="leaf">
+        <g class="leaf" stroke-width="0.9">
           <path d="M0-15h19v10h-19z"/>
           <path d="M4 0v-18l2.5-3l2.5 3v18zM9 0v-20l2.5-3l2.5 3v20zM14 0v-22l2.5-3l2.5 3v22z"/>
         </g>

@@ -25,6 +25,9 @@ pub type Bout {
 
 pub fn Bout.new(village: Village, side: Side) -> Bout { Bout { side, game: Game(village) } }
 
+// The village as it was before anyone touched a gate.
+pub fn Bout.village(self) -> Village { (@turns.first()?.before else @game).village }
+
 pub fn Bout.awaits_person(self) -> Bool { @game.winner() is none and plays(@side, @game.turn) }
 
 pub fn Bout.awaits_computer(self) -> Bool {

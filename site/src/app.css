@@ -1,0 +1,37 @@
+/* The map is as wide as it can be while all of it stays on the screen. */
+main {
+  display: grid;
+  grid-template-columns: minmax(0, max(34rem, (100dvh - 7rem) * 980 / 690)) 20.5rem;
+  justify-content: center;
+  align-items: start;
+  gap: 1rem 1.5rem;
+  padding: 1rem 1.5rem;
+  outline: none;
+}
+
+header {
+  grid-column: 1 / -1;
+  display: flex;
+  flex-wrap: wrap;
+  align-items: baseline;
+  gap: 0 1.25rem;
+}
+
+h1 { font-size: clamp(1.5rem, 5vw, 2.2rem); }
+
+h1 i {
+  color: var(--primary-text);
+  font-weight: 400;
+}
+
+header p {
+  flex: 1 12rem;
+  color: var(--muted-foreground);
+}
+
+@media (width < 56rem) {
+  main {
+    grid-template-columns: minmax(0, 1fr);
+    padding: 0.75rem 0.5rem;
+  }
+}

@@ -1,0 +1,68 @@
+.field {
+  display: flex;
+  align-items: center;
+  justify-content: space-between;
+  gap: 0.75rem;
+  font-weight: 600;
+}
+
+.news {
+  display: grid;
+  grid-template-columns: 3.25rem 1fr;
+  gap: 0.1rem 0.6rem;
+}
+
+.news :global(svg) { grid-row: span 2; }
+
+h2 { font-size: 1.15rem; }
+
+/* The lines keep their height, so the buttons below stay put from turn to turn. */
+.latest {
+  min-height: 2lh;
+  color: var(--muted-foreground);
+}
+
+.verdict {
+  grid-column: span 2;
+  box-sizing: content-box;
+  align-content: center;
+  min-height: 2lh;
+  margin-top: 0.3rem;
+  padding: 0.5rem 0.7rem;
+  border-radius: var(--radius);
+  background: light-dark(#e6f1d2, #2c3a20);
+  font-size: 0.85rem;
+}
+
+.verdict.trapped {
+  background: #5b2a7a;
+  color: #fff;
+}
+
+dl {
+  display: flex;
+  justify-content: space-between;
+}
+
+dl div { display: block; }
+
+dt {
+  color: var(--muted-foreground);
+  font-size: 0.8rem;
+}
+
+dd {
+  margin: 0;
+  font: 700 1.3rem / 1.7rem var(--font-heading);
+}
+
+.basket {
+  display: block;
+  width: 9rem;
+  height: 1.7rem;
+}
+
+.gone {
+  opacity: 0.18;
+  transition: opacity 0.4s;
+}

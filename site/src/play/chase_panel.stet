@@ -1,0 +1,74 @@
+// What stands beside the map during a chase.
+import icons { Icon }
+import ../map/figures { Loaf, Portrait }
+import ../rules/traps { shading }
+import ../rules/village { house_count }
+import ./bout { Bout, Side }
+import ./chase
+import ./commentary
+
+pub view ChasePanel() {
+  <div class="field">
+    <span id="side-label">"Play as"</span>
+    <div class="segmented" role="group" aria-labelledby="side-label">
+      for side in Side.all {
+        <button aria-pressed={chase.bout.side == side} on.click={chase.change_side(side)}>
+          {side.label}
+        </button>
+      }
+    </div>
+  </div>
+  <div class="card stack">
+    <Status bout={chase.bout}/>
+    <Tally bout={chase.bout}/>
+  </div>
+  <div class="buttons">
+    <button disabled={not chase.bout.awaits_person()} on.click={chase.attempt(:wait)}>
+      <Icon name={icons.hourglass}/>"Wait"
+    </button>
+    <button disabled={not chase.bout.can_undo()} on.click={chase.undo()}>
+      <Icon name={icons.undo_2}/>"Undo"
+    </button>
+    <button disabled={chase.bout.turns.is_empty()} on.click={chase.start_over()}>
+      <Icon name={icons.rotate_ccw}/>"Start over"
+    </button>
+  </div>
+}
+
+view Status(bout: Bout) {
+  live catch_in = shading(bout.game)[bout.game.baker]
+
+  <div class="news" role="status">
+    <Portrait role={bout.game.winner() else bout.game.turn}/>
+    <h2>{commentary.headline(bout)}</h2>
+    <p class="latest">
+      {bout.turns.last().map(commentary.report) else "Press a ring to step there."}
+    </p>
+    <p class="verdict" class.trapped={@catch_in is not none}>
+      {commentary.verdict(bout, @catch_in)}
+    </p>
+  </div>
+}
+
+view Tally(bout: Bout) {
+  <dl>
+    <div>
+      <dt>"Basket"</dt>
+      <dd>
+        <svg
+          class="basket"
+          viewBox="-14 -11 140 22"
+          role="img"
+          aria-label="{bout.game.loaves.with_noun("loaf", "loaves")} left"
+        >
+          for loaf in 0..house_count {
+            <g transform="translate({28 * loaf} 0)" class.gone={loaf >= bout.game.loaves}>
+              <Loaf/>
+            </g>
+          }
+        </svg>
+      </dd>
+    </div>
+    <div><dt>"Turns"</dt><dd class="turns">"{bout.turns_taken(:baker)}"</dd></div>
+  </dl>
+}

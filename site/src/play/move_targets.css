@@ -1,0 +1,32 @@
+.move {
+  --ring-color: #1f62c4;
+  --ring-fill: #5ea2ff30;
+  box-shadow: 0 0 0 0.25cqw #fffc;
+  animation: arrive 0.2s 0.15s backwards;
+}
+
+.risky {
+  --ring-color: #c4281c;
+  --ring-style: dashed;
+}
+
+/* A ring would hide the gate, so a gate has only a tag. */
+.at-gate {
+  --ring-fill: transparent;
+  --ring-style: none;
+  box-shadow: none;
+}
+
+span {
+  position: absolute;
+  bottom: 0.6cqw;
+  padding: 0 0.45em;
+  border-radius: 1em;
+  background: var(--ring-color);
+  color: #fff;
+  font: 700 max(8px, 1.45cqw) / 1.35 var(--font-sans);
+}
+
+@keyframes arrive {
+  from { opacity: 0; }
+}

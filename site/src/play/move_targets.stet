@@ -1,0 +1,44 @@
+// The rings on the map, one for each move that a person can make.
+import ../map/layout { Point, middle, position }
+import ../map/target { Target }
+import ../rules/game { Game, Move }
+import ../rules/traps { shading }
+import ./chase
+import ./commentary
+
+pub view MoveTargets() {
+  if not chase.bout.awaits_person() { return }
+
+  game = chase.bout.game
+
+  for move in game.moves() key commentary.label(game, move) {
+    at = place(game, move) else continue
+    is_risky = leaves_baker_trapped(game, move)
+    <Target
+      at={at}
+      class="move"
+      class.at-gate={move is not :step(_)}
+      class.risky={is_risky}
+      aria-label={commentary.label(game, move)}
+      aria-description={if is_risky { some("This leaves the baker trapped.") } else { none }}
+      on.click={chase.attempt(move)}
+    >
+      if move is :step_and_shut(_) { <span>"Shut"</span> }
+      if move is :honk(_) { <span>"Honk"</span> }
+    </Target>
+  }
+}
+
+fn place(game: Game, move: Move) -> Point? {
+  match move {
+    :step(to) => position(to)
+    :step_and_shut(to) => position(game.baker).toward(position(to), 0.5)
+    :honk(lane) => middle(lane)
+    :wait => none
+  }
+}
+
+fn leaves_baker_trapped(game: Game, move: Move) -> Bool {
+  next = game.after(move)
+  game.turn == :baker and shading(next)[next.baker] is not none
+}
