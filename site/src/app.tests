@@ -41,3 +41,28 @@ test "the computer opens when the person is the goose, and again after starting 
     expect tab.is_visible("Your move, goose") and tab.texts(css(".turns")) == ["1"]
   }
 }
+
+test "following the hints delivers every loaf, in par" {
+  set_time_limit(2m)
+  tab = open_tab("/")
+  for _ in 0..20 {
+    tab.click("Hint")
+    play(tab, [if tab.is_visible("Hint: Wait.") { "Wait" } else { css(".hinted") }])
+    expect tab.count(css(".basket .gone")) == tab.count(css(".house.fed"))
+  }
+
+  expect tab.texts(css(".turns, .par")) == ["20", "20"]
+  expect tab.count(css(".house.fed")) == 5
+  expect tab.texts(css(".verdict")) == ["The baker wins in 20 turns."]
+  expect tab.is_disabled("Hint") and tab.count(css(".move")) == 0
+}
+
+test "a hint goes once a move is made, and owns up when there's no win" {
+  tab = open_tab("/")
+  tab.click("Hint")
+  expect tab.count(css(".hinted")) == 1
+  play(tab, ["Step southwest"])
+  expect tab.count(css(".hinted")) == 0
+  play(tab, ["Step southwest", "Wait", "Wait", "Hint"])
+  expect tab.is_visible("No win found from here. Wait, or undo.")
+}

@@ -42,10 +42,15 @@ pub fn winning_moves(game: Game) -> List<Move>? {
 // Each move that the baker survives, with the goose's reply played.
 fn Line.continuations(self, edit atlas: Atlas) -> List<Line> {
   @game.moves().filter_map(move => {
-    var game = @game.after(move)
-    if game.winner() is none { game = game.after(goose.choose(game, edit atlas)) }
+    game = after_reply(@game, move, edit atlas)
     if game.winner() == :goose { none } else { Line { game, moves: @moves + [move] } }
   })
+}
+
+// The game after a move of the baker's and the computer's reply to it.
+pub fn after_reply(game: Game, move: Move, edit atlas: Atlas) -> Game {
+  next = game.after(move)
+  if next.winner() is none { next.after(goose.choose(next, edit atlas)) } else { next }
 }
 
 // The length of the rest of his round, if he always went to the nearest door and met no goose.

@@ -2,7 +2,9 @@
 import ../computer/atlas { Atlas }
 import ../computer/baker
 import ../computer/goose
-import ../rules/game { Move }
+import ../computer/planner
+import ../rules/game { Game, Move }
+import ./hints { Adviser, Hint }
 import ../rules/postcode
 import ../rules/village { Village }
 import ./bout { Bout, Side }
@@ -14,14 +16,34 @@ pub const first_village =
 // This lets one piece finish moving before the other sets off.
 const computer_pause = 450ms
 
+// The search for par takes a moment, so a village is drawn before it starts.
+const par_pause = 400ms
+
 pub var bout = Bout(first_village, :baker)
+pub live village = @bout.village()
 
-pub fn start_in(village: Village) { @bout = Bout(village, @bout.side) }
+// The turns in the best round that the planner finds against the computer's goose.
+pub var par: Int? = none
 
-pub fn start_over() { start_in(@bout.village()) }
+var adviser = Adviser()
+var last_hint: Hint? = none
+
+// A hint only shows in the position that it was given for.
+pub live hint = if @last_hint?.game == @bout.game and @bout.awaits_person() {
+  @last_hint
+} else {
+  none
+}
+
+pub fn start_in(village: Village) {
+  @bout = Bout(village, @bout.side)
+  @last_hint = none
+}
+
+pub fn start_over() { start_in(@village) }
 
 pub fn change_side(side: Side) {
-  if side != @bout.side { @bout = Bout(@bout.village(), side) }
+  if side != @bout.side { @bout = Bout(@village, side) }
 }
 
 // A person's move. It's ignored if it isn't their turn, or isn't allowed.
@@ -30,6 +52,10 @@ pub fn attempt(move: Move) {
 }
 
 pub fn undo() { @bout.undo() }
+
+pub fn ask_for_hint() {
+  if @bout.awaits_person() { @last_hint = @adviser.advise(@bout.game) }
+}
 
 fn play(move: Move) { _ = @bout.play(move) }
 
@@ -47,4 +73,13 @@ fn computer_choice() -> Move {
     :baker => baker.choose(@bout.game, @bout.idle_turns(), edit atlas)
     :goose => goose.choose(@bout.game, edit atlas)
   }
+}
+
+task find_par {
+  run while @bout.side == :baker
+  restart on @village
+
+  @par = none
+  await sleep(par_pause)
+  @par = planner.winning_moves(Game(@village))?.size
 }

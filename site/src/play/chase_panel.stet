@@ -26,6 +26,9 @@ pub view ChasePanel() {
     <button disabled={not chase.bout.awaits_person()} on.click={chase.attempt(:wait)}>
       <Icon name={icons.hourglass}/>"Wait"
     </button>
+    <button disabled={not chase.bout.awaits_person()} on.click={chase.ask_for_hint()}>
+      <Icon name={icons.lightbulb}/>"Hint"
+    </button>
     <button disabled={not chase.bout.can_undo()} on.click={chase.undo()}>
       <Icon name={icons.undo_2}/>"Undo"
     </button>
@@ -42,7 +45,14 @@ view Status(bout: Bout) {
     <Portrait role={bout.game.winner() else bout.game.turn}/>
     <h2>{commentary.headline(bout)}</h2>
     <p class="latest">
-      {bout.turns.last().map(commentary.report) else "Press a ring to step there."}
+      if chase.hint is some(hint) {
+        {hint.words()}
+      } else {
+        {
+          bout.turns.last().map(commentary.report)
+            else "Five houses want bread. Press a ring to step there."
+        }
+      }
     </p>
     <p class="verdict" class.trapped={@catch_in is not none}>
       {commentary.verdict(bout, @catch_in)}
@@ -70,5 +80,8 @@ view Tally(bout: Bout) {
       </dd>
     </div>
     <div><dt>"Turns"</dt><dd class="turns">"{bout.turns_taken(:baker)}"</dd></div>
+    if bout.side == :baker {
+      <div><dt>"Par"</dt><dd class="par">{chase.par.map(turns => "{turns}") else "–"}</dd></div>
+    }
   </dl>
 }

@@ -17,6 +17,8 @@
   box-shadow: none;
 }
 
+.hinted { box-shadow: 0 0 0 0.7cqw #ffd84d, 0 0 2.5cqw 1cqw #ffe98a; }
+
 span {
   position: absolute;
   bottom: 0.6cqw;

@@ -18,6 +18,7 @@ pub view MoveTargets() {
       at={at}
       class="move"
       class.at-gate={move is not :step(_)}
+      class.hinted={chase.hint?.move == move}
       class.risky={is_risky}
       aria-label={commentary.label(game, move)}
       aria-description={if is_risky { some("This leaves the baker trapped.") } else { none }}
