@@ -1,5 +1,8 @@
+import icons { Icon }
 import ./map/board { Board }
 import ./play/chase
+import ./play/flourishes { Ending, Honk }
+import ./play/sounds
 import ./play/chase_panel { ChasePanel }
 import ./play/move_targets { MoveTargets }
 
@@ -8,8 +11,17 @@ view Page() {
     <header>
       <h1>"The Goose " <i>"and the"</i> " Baker"</h1>
       <p>"Five loaves to deliver. One goose with other plans."</p>
+      <div class="row">
+        <button
+          class="ghost icon"
+          aria-label={if sounds.is_on { "Mute" } else { "Unmute" }}
+          on.click={sounds.toggle()}
+        >
+          <Icon name={if sounds.is_on { icons.volume_2 } else { icons.volume_x }}/>
+        </button>
+      </div>
     </header>
-    <Board game={chase.bout.game}><MoveTargets/></Board>
+    <Board game={chase.bout.game}><MoveTargets/><Honk/><Ending/></Board>
     <aside class="stack"><ChasePanel/></aside>
   </main>
 }

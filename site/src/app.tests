@@ -54,6 +54,7 @@ test "following the hints delivers every loaf, in par" {
   expect tab.texts(css(".turns, .par")) == ["20", "20"]
   expect tab.count(css(".house.fed")) == 5
   expect tab.texts(css(".verdict")) == ["The baker wins in 20 turns."]
+  expect tab.is_visible("The whole village has its bread, right on par.")
   expect tab.is_disabled("Hint") and tab.count(css(".move")) == 0
 }
 
@@ -65,4 +66,32 @@ test "a hint goes once a move is made, and owns up when there's no win" {
   expect tab.count(css(".hinted")) == 0
   play(tab, ["Step southwest", "Wait", "Wait", "Hint"])
   expect tab.is_visible("No win found from here. Wait, or undo.")
+}
+
+test "a baker who dawdles is warned, and then caught" {
+  tab = open_tab("/")
+  play(tab, ["Step southwest", "Step southwest", "Wait", "Wait"])
+  expect pieces(tab) == "D1 C1"
+  expect tab.is_visible("Trapped! With the gates as they stand, the goose can catch him in 1 turn.")
+  play(tab, ["Wait"])
+  expect pieces(tab) == "D1 D1" and tab.is_visible("The goose waddles off with 5 loaves.")
+  tab.click("Play again")
+  expect pieces(tab) == "B2 A4" and not tab.is_visible("Play again")
+}
+
+test "a gate that's shut bars the way back, until the goose honks" {
+  tab = open_tab("/")
+  play(tab, ["Both", "Step southwest and shut the gate", "Wait"])
+  expect tab.count(css("[data-gate=B2-C1] .shut")) == 1 and not tab.is_visible("Step northeast")
+  play(tab, ["Wait", "Honk open the gate at B2-C1"])
+  expect tab.count(css(".board .shut")) == 0 and tab.is_visible("Step northeast")
+  expect pieces(tab) == "C1 A4" and tab.count(css(".honk")) == 1
+}
+
+test "the sound stays off after a reload" {
+  tab = open_tab("/")
+  tab.click("Mute")
+  tab.reload()
+  tab.click("Unmute")
+  expect tab.is_visible("Mute")
 }

@@ -15,6 +15,10 @@ pub fn Point.toward(self, other: Point, fraction: F64) -> Point {
   Point { x: @x + (other.x - @x) * fraction, y: @y + (other.y - @y) * fraction }
 }
 
+pub fn Point.percent_across(self) -> F64 { @x / width * 100.0 }
+
+pub fn Point.percent_down(self) -> F64 { @y / height * 100.0 }
+
 // Each corner is nudged off the grid, so the village looks as if it grew.
 pub fn position(corner: Corner) -> Point {
   Point {

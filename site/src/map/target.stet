@@ -4,8 +4,8 @@ import ./layout { Point }
 pub view Target(at: Point, children: view(), ...button) {
   <button
     class="plain target"
-    style.left="{at.x / layout.width * 100.0}%"
-    style.top="{at.y / layout.height * 100.0}%"
+    style.left="{at.percent_across()}%"
+    style.top="{at.percent_down()}%"
     ...
   >
     children()

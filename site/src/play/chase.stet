@@ -4,6 +4,7 @@ import ../computer/baker
 import ../computer/goose
 import ../computer/planner
 import ../rules/game { Game, Move }
+import ./sounds
 import ./hints { Adviser, Hint }
 import ../rules/postcode
 import ../rules/village { Village }
@@ -57,7 +58,9 @@ pub fn ask_for_hint() {
   if @bout.awaits_person() { @last_hint = @adviser.advise(@bout.game) }
 }
 
-fn play(move: Move) { _ = @bout.play(move) }
+fn play(move: Move) {
+  if @bout.play(move) and @bout.turns.last() is some(turn) { sounds.announce(turn) }
+}
 
 task computer_turn {
   run while @bout.awaits_computer()

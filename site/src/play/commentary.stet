@@ -31,6 +31,19 @@ pub fn verdict(bout: Bout, catch_in: Int?) -> Text {
   "Trapped! With the gates as they stand, the goose can catch him in {turns.with_noun("turn", "turns")}."
 }
 
+// The last word on a bout that has ended. Par only counts against the computer's goose.
+pub fn epilogue(bout: Bout, par: Int?) -> Text {
+  if bout.game.winner() == :goose {
+    return "The goose waddles off with {bout.game.loaves.with_noun("loaf", "loaves")}."
+  }
+
+  cheer = "The whole village has its bread"
+  if bout.side != :baker { return "{cheer}." }
+  over = bout.turns_taken(:baker) - (par else return "{cheer}.")
+  if over == 0 { return "{cheer}, right on par." }
+  "{cheer}, {over.abs()} {if over < 0 { "under" } else { "over" }} par."
+}
+
 // What the control for a move is called.
 pub fn label(game: Game, move: Move) -> Text {
   match move {

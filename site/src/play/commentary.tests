@@ -20,3 +20,16 @@ test "a whole bout is told as it happened" {
   expect headline(bout) == "Honk! The baker is caught."
   expect verdict(bout, none) == "The goose wins in 4 turns."
 }
+
+test "a win is measured against par" {
+  var bout = Bout(hamlet(), :baker)
+  route: List<Corner> = [8, 14, 21, 14, 13, 6, 0]
+  for corner in route {
+    expect bout.play(:step(corner))
+    _ = bout.play(:wait)
+  }
+
+  expect epilogue(bout, 9) == "The whole village has its bread, 2 under par."
+  expect epilogue(bout, 6) == "The whole village has its bread, 1 over par."
+  expect epilogue(bout, none) == "The whole village has its bread."
+}

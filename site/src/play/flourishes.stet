@@ -1,0 +1,36 @@
+// What appears over the map when the goose honks, and when the game ends.
+import ../map/figures { Portrait }
+import ../map/layout { position }
+import ./chase
+import ./commentary
+
+pub view Honk() {
+  game = chase.bout.game
+
+  if chase.bout.turns.last()?.move is some(:honk(_)) or game.winner() == :goose {
+    at = position(game.goose)
+    <div
+      class="honk"
+      aria-hidden="true"
+      style.left="{at.percent_across()}%"
+      style.top="{at.percent_down()}%"
+    >
+      "HONK!"
+    </div>
+  }
+}
+
+pub view Ending() {
+  winner = chase.bout.game.winner() else return
+
+  // The card takes the half of the map where the finish didn't happen.
+  <div class="ending card" class.high={position(chase.bout.game.baker).percent_down() > 50.0}>
+    <Portrait role={winner}/>
+    <div class="stack">
+      <p>{commentary.epilogue(chase.bout, chase.par)}</p>
+      <div class="row">
+        <button class="primary" on.click={chase.start_over()}>"Play again"</button>
+      </div>
+    </div>
+  </div>
+}
