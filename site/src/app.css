@@ -1,7 +1,7 @@
 /* The map is as wide as it can be while all of it stays on the screen. */
 main {
   display: grid;
-  grid-template-columns: minmax(0, max(34rem, (100dvh - 7rem) * 980 / 690)) 20.5rem;
+  grid-template-columns: minmax(0, max(34rem, (100dvh - 9.5rem) * 980 / 690)) 20.5rem;
   justify-content: center;
   align-items: start;
   gap: 1rem 1.5rem;

@@ -1,10 +1,15 @@
 import icons { Icon }
+import site
+import widgets/toasts
+import ./villages/signpost { Signpost }
 import ./map/board { Board }
 import ./play/chase
 import ./play/flourishes { Ending, Honk }
 import ./play/sounds
 import ./play/chase_panel { ChasePanel }
 import ./play/move_targets { MoveTargets }
+
+const config = site.Config { base: "./" }
 
 view Page() {
   <main>
@@ -21,7 +26,11 @@ view Page() {
         </button>
       </div>
     </header>
-    <Board game={chase.bout.game}><MoveTargets/><Honk/><Ending/></Board>
+    <section class="stack">
+      <Board game={chase.bout.game}><MoveTargets/><Honk/><Ending/></Board>
+      <Signpost/>
+    </section>
     <aside class="stack"><ChasePanel/></aside>
+    <toasts.ToastList/>
   </main>
 }

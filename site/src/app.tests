@@ -1,5 +1,5 @@
 import test_tabs { css, open_tab, wait }
-import ./screen { pieces, play, shaded }
+import ./screen { open_hamlet, pieces, play, shaded }
 
 with test_tabs
 
@@ -94,4 +94,20 @@ test "the sound stays off after a reload" {
   tab.reload()
   tab.click("Unmute")
   expect tab.is_visible("Mute")
+}
+
+test "the shading and the warnings follow the gates" {
+  tab = open_hamlet()
+  play(tab, ["Both", "Step east", "Step west"])
+
+  // Of the baker's four moves, only the one that shuts the gate keeps a loop.
+  expect tab.count(css(".move")) == 4 and tab.texts(css(".move:not(.risky)")) == ["Shut"]
+  play(tab, ["Step west and shut the gate"])
+  expect shaded(tab) == "A1:6 B1:6 C3:1 C5:1"
+  play(tab, ["Honk open the gate at C2-C3"])
+  expect shaded(tab) == "A1:5 B1:5 B3:2 C1:5 C2:5 C3:1 C5:1 D3:2"
+  play(tab, ["Undo"])
+  expect shaded(tab) == "A1:6 B1:6 C3:1 C5:1"
+  play(tab, ["Start over"])
+  expect tab.count(css(".board .shut")) == 0
 }

@@ -1,6 +1,19 @@
 // Ways for the page tests to read the map.
-import test_tabs { BrowserTab, css, wait }
+import test_tabs { BrowserTab, css, open_tab, wait }
+import ./rules/postcode
+import ./rules/samples
 import ./rules/grid
+
+// Opens the hamlet that's drawn in rules/samples.tests. Its corners have these names:
+//
+//      A1
+//     /
+//    B1      B3
+//     \     / \
+//     C1--C2-g-C3--C4--C5
+//           \ /
+//           D3
+pub fn open_hamlet() -> BrowserTab { open_tab("/?village={postcode.encode(samples.hamlet())}") }
 
 // The corners where the baker and the goose are drawn.
 pub fn pieces(tab: BrowserTab) -> Text {

@@ -1,4 +1,5 @@
 // The bout that's being played, and the computer's part in it.
+import router
 import ../computer/atlas { Atlas }
 import ../computer/baker
 import ../computer/goose
@@ -11,7 +12,7 @@ import ../rules/village { Village }
 import ./bout { Bout, Side }
 
 // The generator made this one from seed 12. It's fixed so that the first screen needs no search.
-pub const first_village =
+const first_village =
   postcode.decode("MVafXHDRBUFWRhVFSUQFFUVYAkQUkREU") else panic("it's a whole village")
 
 // This lets one piece finish moving before the other sets off.
@@ -20,7 +21,7 @@ const computer_pause = 450ms
 // The search for par takes a moment, so a village is drawn before it starts.
 const par_pause = 400ms
 
-pub var bout = Bout(first_village, :baker)
+pub var bout = Bout(linked_village(), :baker)
 pub live village = @bout.village()
 
 // The turns in the best round that the planner finds against the computer's goose.
@@ -34,6 +35,11 @@ pub live hint = if @last_hint?.game == @bout.game and @bout.awaits_person() {
   @last_hint
 } else {
   none
+}
+
+// The village that the page's address stands for.
+pub fn linked_village() -> Village {
+  postcode.decode(router.query("village") else return first_village) else first_village
 }
 
 pub fn start_in(village: Village) {

@@ -1,6 +1,7 @@
 // What appears over the map when the goose honks, and when the game ends.
 import ../map/figures { Portrait }
 import ../map/layout { position }
+import ../villages/places
 import ./chase
 import ./commentary
 
@@ -30,6 +31,9 @@ pub view Ending() {
       <p>{commentary.epilogue(chase.bout, chase.par)}</p>
       <div class="row">
         <button class="primary" on.click={chase.start_over()}>"Play again"</button>
+        <button aria-busy={places.find_new_village.running} on.click={places.find_new_village()}>
+          "Next village"
+        </button>
       </div>
     </div>
   </div>
