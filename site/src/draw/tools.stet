@@ -1,0 +1,51 @@
+// What each drawing tool does to a village.
+import ../computer/routes { distances, unreachable }
+import ../map/layout { Point, middle }
+import ../play/commentary { landmark_name }
+import ../rules/grid { Lane }
+import ../rules/village { Street, Village, bakery, landmark_count }
+
+// This is under half the gap between a lane and the middle of the next, so a stroke may wobble.
+const brush_radius = 30.0
+const brush_spacing = 10.0
+
+pub table Tool | label: Str | advice: Str {
+  street       | "Street"   | "Drag from corner to corner to lay streets, or press a dot."
+  erase        | "Erase"    | "Drag over streets, or press one, to grass them over."
+  gate         | "Gate"     | "Press a street to hang a gate, again to shut it, and again to take it down."
+  move         | "Move"     | "Press the corner of a house, the bakery or the pond, and then where it should go."
+}
+
+pub fn Tool.is_brush(self) -> Bool { self is :street | :erase }
+
+table worked(tool: Tool, street: Street) -> Street {
+  :street | :grass           => :paved
+  :erase  | _                => :grass
+  :gate   | :grass or :paved => :open_gate
+  :gate   | :open_gate       => :shut_gate
+  :gate   | :shut_gate       => :paved
+  _       | _                => street
+}
+
+pub fn Tool.applied(self, take village: Village, lanes: [Lane]) -> Village {
+  for lane in lanes { village.set_street(lane, worked(self, village.street(lane))) }
+  village
+}
+
+// The lanes that a brush touches on its way, however fast it goes.
+pub fn lanes_brushed(from: Point, to: Point) -> List<Lane> {
+  steps = (from.distance_to(to) / brush_spacing).to_int_clamped(1, 1000)
+  dabs = List.filled_by(steps + 1, step => from.toward(to, F64(step) / F64(steps)))
+  grid.all_lanes.filter(lane => dabs.any(dab => dab.distance_to(middle(lane)) < brush_radius))
+}
+
+// Says so if the chase can't be finished, because something has no street to the bakery.
+pub fn warning(village: Village) -> Text? {
+  steps = distances(village, village.sites[bakery], 0)
+  var cut_off = List<Text>()
+  for landmark in 0..landmark_count {
+    if steps[village.sites[landmark]] == unreachable { cut_off.push(landmark_name(landmark)) }
+  }
+
+  if cut_off.is_empty() { none } else { "Cut off from the bakery: {cut_off.join(", ")}." }
+}

@@ -1,0 +1,22 @@
+import ../map/layout { position }
+import ../rules/samples { hamlet, lane }
+
+test "a stroke along a lane touches that lane alone" {
+  for street in grid.all_lanes {
+    expect lanes_brushed(position(street.low), position(street.high)) == [street]
+  }
+}
+
+test "a fast stroke misses nothing" {
+  expect lanes_brushed(position(0), position(3)) == [lane(0, 1), lane(1, 2), lane(2, 3)]
+}
+
+test "paving over a gate leaves it standing" {
+  expect Tool.street.applied(hamlet(), [lane(14, 15)]) == hamlet()
+}
+
+test "the warning names all that's cut off" {
+  expect warning(hamlet()) is none
+  broken = Tool.erase.applied(hamlet(), [lane(6, 13), lane(16, 17)])
+  expect warning(broken) == "Cut off from the bakery: pink house, green house, pond."
+}
