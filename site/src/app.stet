@@ -1,6 +1,12 @@
 import icons { Icon }
 import site
+import widgets/tabs
 import widgets/toasts
+import ./rules/game { Game }
+import ./draw/draw_panel { DrawPanel }
+import ./draw/draw_targets { DrawTargets }
+import ./draw/easel
+import ./draw/tools
 import ./villages/signpost { Signpost }
 import ./map/board { Board }
 import ./play/chase
@@ -10,6 +16,18 @@ import ./play/chase_panel { ChasePanel }
 import ./play/move_targets { MoveTargets }
 
 const config = site.Config { base: "./" }
+
+table Mode | label: Str {
+  chase    | "Chase"
+  draw     | "Draw a village"
+}
+
+var mode = Mode.chase
+
+fn switch_to(chosen: Mode) {
+  easel.put_down()
+  @mode = chosen
+}
 
 view Page() {
   <main>
@@ -27,10 +45,34 @@ view Page() {
       </div>
     </header>
     <section class="stack">
-      <Board game={chase.bout.game}><MoveTargets/><Honk/><Ending/></Board>
+      match @mode {
+        :chase => <Board game={chase.bout.game}><MoveTargets/><Honk/><Ending/></Board>
+        :draw => <Board game={Game(chase.village)}><DrawTargets/></Board>
+      }
       <Signpost/>
     </section>
-    <aside class="stack"><ChasePanel/></aside>
+    <Sidebar/>
     <toasts.ToastList/>
   </main>
+}
+
+view Sidebar() {
+  <aside class="stack">
+    <tabs.Tabs
+      id="mode"
+      aria-label="Mode"
+      items={Mode.all}
+      selected={@mode}
+      on.select={switch_to(value)}
+    >
+      view label(item) { {item.label} }
+    </tabs.Tabs>
+    <tabs.Panel id="mode" class="stack">
+      match @mode {
+        :chase => <ChasePanel/>
+        :draw => <DrawPanel on.done={switch_to(:chase)}/>
+      }
+    </tabs.Panel>
+    if tools.warning(chase.village) is some(warning) { <p class="alert warning">{warning}</p> }
+  </aside>
 }

@@ -13,7 +13,7 @@ pub table Tool | label: Str | advice: Str {
   street       | "Street"   | "Drag from corner to corner to lay streets, or press a dot."
   erase        | "Erase"    | "Drag over streets, or press one, to grass them over."
   gate         | "Gate"     | "Press a street to hang a gate, again to shut it, and again to take it down."
-  move         | "Move"     | "Press the corner of a house, the bakery or the pond, and then where it should go."
+  move         | "Move"     | "Press a house, the bakery or the pond, and then the corner for it."
 }
 
 pub fn Tool.is_brush(self) -> Bool { self is :street | :erase }

@@ -6,6 +6,11 @@ import ./layout { middle, outline, position }
 pub view Streets(village: Village) {
   live lanes = grid.all_lanes.filter(lane => village.street(lane) != :grass)
 
+  // A corner with no street is a worn patch of grass, which shows where one could start.
+  for corner in grid.all_corners {
+    <circle cx={position(corner).x} cy={position(corner).y} r="13" fill="#dbe6ad"/>
+  }
+
   // All the verges go down before any paving, so that streets merge where they meet.
   <Paving lanes={@lanes} color="#b7a26c" margin={2.5}/>
   <Paving lanes={@lanes} color="#f3e4bb" margin={0.0}/>

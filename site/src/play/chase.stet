@@ -43,6 +43,7 @@ pub fn linked_village() -> Village {
 }
 
 pub fn start_in(village: Village) {
+  if village != @village { @par = none }
   @bout = Bout(village, @bout.side)
   @last_hint = none
 }
@@ -84,11 +85,8 @@ fn computer_choice() -> Move {
   }
 }
 
-task find_par {
-  run while @bout.side == :baker
-  restart on @village
-
-  @par = none
+// The chase's panel calls this, so that no search holds up someone who's drawing.
+pub fn find_par() {
   await sleep(par_pause)
-  @par = planner.winning_moves(Game(@village))?.size
+  if @par is none { @par = planner.winning_moves(Game(@village))?.size }
 }

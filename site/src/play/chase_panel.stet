@@ -8,6 +8,12 @@ import ./chase
 import ./commentary
 
 pub view ChasePanel() {
+  task find_par {
+    restart on chase.village
+
+    await chase.find_par()
+  }
+
   <div class="field">
     <span id="side-label">"Play as"</span>
     <div class="segmented" role="group" aria-labelledby="side-label">

@@ -1,7 +1,10 @@
 // Which village the page shows. The address holds the whole map, so a reload or a link keeps it.
 import browser
 import router
+import storage
+import extra/undo { History }
 import widgets/toasts
+import ../rules/village { Village }
 import ../computer/generator
 import ../play/chase
 import ../rules/postcode
@@ -13,6 +16,46 @@ const address_pause = 300ms
 const paint_pause = 50ms
 
 pub live name = postcode.place_name(chase.village)
+
+// Only what someone drew is saved, so a generated village never takes a drawing's place.
+data Version { village: Village, is_drawn: Bool }
+
+var history = History<Version>.new()
+var is_drawn = false
+live drawing = storage.slot<Text>("drawing", "")
+
+pub live can_undo = @history.can_undo()
+pub live can_redo = @history.can_redo()
+
+pub live has_other_drawing =
+  postcode.decode(@drawing.value) is some(saved) and saved != chase.village
+
+fn current() -> Version { Version { village: chase.village, is_drawn: @is_drawn } }
+
+fn show(version: Version) {
+  @is_drawn = version.is_drawn
+  chase.start_in(version.village)
+  if version.is_drawn { @drawing.set(postcode.encode(version.village)) }
+}
+
+// Shows an edited village. If nothing has changed, the chase carries on.
+pub fn revise(village: Village, joins_last_step: Bool = false) {
+  if village == chase.village { return }
+  if not joins_last_step { @history.record(current()) }
+  show(Version { village, is_drawn: true })
+}
+
+pub fn go_back() {
+  var version = current()
+  if @history.undo(edit version) { show(version) }
+}
+
+pub fn go_forward() {
+  var version = current()
+  if @history.redo(edit version) { show(version) }
+}
+
+pub fn reopen_drawing() { revise(postcode.decode(@drawing.value) else return) }
 
 task keep_address {
   restart on chase.village
@@ -33,7 +76,9 @@ pub action find_new_village() {
   skip if running
 
   await sleep(paint_pause)
-  chase.start_in(generator.generate(u32(Random.below(u32.max_value()))))
+  seed = u32(Random.below(u32.max_value()))
+  @history.record(current())
+  show(Version { village: generator.generate(seed), is_drawn: false })
 }
 
 pub action copy_link() {

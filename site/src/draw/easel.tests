@@ -1,0 +1,91 @@
+import test_tabs { BrowserTab, css, open_tab, wait }
+import ../map/layout { position }
+import ../screen { open_hamlet, pieces, play, shaded }
+
+with test_tabs
+
+const hamlet_traps = "A1:6 B1:6 B3:6 C1:6 C2:6 C3:6 C4:1 D3:6"
+
+fn open_easel() -> BrowserTab {
+  tab = open_hamlet()
+  tab.click("Draw a village")
+  tab
+}
+
+fn point_at(tab: BrowserTab, corner: Corner) {
+  scale = tab.bounding_box(css(".brush")).width / layout.width
+  tab.point_at(css(".brush"), position(corner).x * scale, position(corner).y * scale)
+}
+
+test "editing a street clears the shading and works it out again" {
+  tab = open_easel()
+  expect shaded(tab) == hamlet_traps
+  play(tab, ["Erase", "Open gate C2-C3"])
+  expect shaded(tab) == "A1:7 C4:1"
+  play(tab, ["Street C4-C5"])
+  expect shaded(tab) == "" and tab.is_visible("Cut off from the bakery: pond.")
+  play(tab, ["Undo", "Undo"])
+  expect shaded(tab) == hamlet_traps and tab.is_disabled("Undo")
+  play(tab, ["Redo", "Play in this village"])
+  expect shaded(tab) == "A1:7 C4:1" and not tab.is_visible("Step east")
+}
+
+test "a gate is shut, taken down and hung again" {
+  tab = open_easel()
+  play(tab, ["Gate", "Open gate C2-C3"])
+  expect shaded(tab) == "A1:7 C4:1" and tab.count(css(".board .shut")) == 1
+  play(tab, ["Shut gate C2-C3"])
+  expect shaded(tab) == hamlet_traps and tab.count(css(".board .gate")) == 0
+  play(tab, ["Street C2-C3"])
+  expect tab.count(css(".board .gate")) == 1
+}
+
+test "a stroke lays streets until it's let go, and is one step to undo" {
+  tab = open_easel()
+  point_at(tab, 0)
+  tab.pointer_down()
+  point_at(tab, 2)
+  point_at(tab, 3)
+  tab.pointer_up()
+  point_at(tab, 4)
+  expect ["Street A1-A2", "Street A2-A3", "Street A3-A4", "Grass A4-A5"].all(
+    it => tab.is_visible(it)
+  )
+  tab.click("Undo")
+  expect tab.is_visible("Grass A1-A2") and tab.is_disabled("Undo")
+}
+
+test "moving the pond moves the goose, and a move that's left half done is dropped" {
+  tab = open_easel()
+  play(tab, ["Move", "Pick up the pond", "Put it at C4"])
+  expect pieces(tab) == "C2 C4"
+  play(tab, ["Pick up the bakery", "Chase", "Draw a village"])
+  expect not tab.is_visible("Put it at C4") and pieces(tab) == "C2 C4"
+}
+
+test "looking at the drawing tools keeps the chase, and an edit starts it over" {
+  tab = open_hamlet()
+  play(tab, ["Step west", "Draw a village", "Street C1-C2", "Chase"])
+  expect pieces(tab) == "C1 C4" and tab.count(css("[data-site=C1] .fed")) == 1
+  play(tab, ["Draw a village", "Grass A1-A2", "Chase"])
+  expect pieces(tab) == "C2 C5" and tab.count(css(".fed")) == 0
+}
+
+test "an edit drops the old par" {
+  tab = open_tab("/")
+  wait(1s)
+  expect tab.texts(css(".par")) == ["20"]
+  play(tab, ["Draw a village", "Clear streets", "Chase", "Wait", "Hint"])
+  expect tab.texts(css(".par")) == ["–"] and tab.count(css(".move")) == 0
+}
+
+test "a drawing outlasts a new village and a closed tab" {
+  set_time_limit(2m)
+  tab = open_easel()
+  expect tab.is_disabled("Last drawing")
+  play(tab, ["Erase", "Open gate C2-C3", "New village"])
+  tab.close()
+  later = open_tab("/")
+  play(later, ["Draw a village", "Last drawing"])
+  expect shaded(later) == "A1:7 C4:1"
+}
