@@ -1,7 +1,10 @@
 import icons { Icon }
 import site
+import widgets/shortcuts
 import widgets/tabs
 import widgets/toasts
+import ./help { Legend, Rules }
+import ./play/keys
 import ./rules/game { Game }
 import ./draw/draw_panel { DrawPanel }
 import ./draw/draw_targets { DrawTargets }
@@ -23,27 +26,23 @@ table Mode | label: Str {
 }
 
 var mode = Mode.chase
+var listener = shortcuts.Listener()
 
 fn switch_to(chosen: Mode) {
   easel.put_down()
   @mode = chosen
 }
 
+fn press(event: KeyEvent) {
+  match @mode {
+    :chase => if @listener.press(event, keys.commands) is some(chosen) { keys.run(chosen) }
+    :draw => if @listener.press(event, easel.commands) is some(chosen) { easel.run(chosen) }
+  }
+}
+
 view Page() {
-  <main>
-    <header>
-      <h1>"The Goose " <i>"and the"</i> " Baker"</h1>
-      <p>"Five loaves to deliver. One goose with other plans."</p>
-      <div class="row">
-        <button
-          class="ghost icon"
-          aria-label={if sounds.is_on { "Mute" } else { "Unmute" }}
-          on.click={sounds.toggle()}
-        >
-          <Icon name={if sounds.is_on { icons.volume_2 } else { icons.volume_x }}/>
-        </button>
-      </div>
-    </header>
+  <main on.keydown={press(event)}>
+    <Masthead/>
     <section class="stack">
       match @mode {
         :chase => <Board game={chase.bout.game}><MoveTargets/><Honk/><Ending/></Board>
@@ -54,6 +53,28 @@ view Page() {
     <Sidebar/>
     <toasts.ToastList/>
   </main>
+}
+
+view Masthead() {
+  var shows_rules = false
+
+  <header>
+    <h1>"The Goose " <i>"and the"</i> " Baker"</h1>
+    <p>"Five loaves to deliver. One goose with other plans."</p>
+    <div class="row">
+      <button class="ghost" on.click={@shows_rules = true}>
+        <Icon name={icons.book_open}/>"How to play"
+      </button>
+      <button
+        class="ghost icon"
+        aria-label={if sounds.is_on { "Mute" } else { "Unmute" }}
+        on.click={sounds.toggle()}
+      >
+        <Icon name={if sounds.is_on { icons.volume_2 } else { icons.volume_x }}/>
+      </button>
+    </div>
+  </header>
+  if @shows_rules { <Rules on.close={@shows_rules = false}/> }
 }
 
 view Sidebar() {
@@ -74,5 +95,6 @@ view Sidebar() {
       }
     </tabs.Panel>
     if tools.warning(chase.village) is some(warning) { <p class="alert warning">{warning}</p> }
+    <Legend/>
   </aside>
 }

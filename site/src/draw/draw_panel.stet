@@ -26,10 +26,10 @@ pub view DrawPanel(on.done) {
     </small>
   </div>
   <div class="buttons">
-    <button disabled={not places.can_undo} on.click={easel.undo()}>
+    <button disabled={not places.can_undo} on.click={easel.run(:undo)}>
       <Icon name={icons.undo_2}/>"Undo"
     </button>
-    <button disabled={not places.can_redo} on.click={easel.redo()}>
+    <button disabled={not places.can_redo} on.click={easel.run(:redo)}>
       <Icon name={icons.redo_2}/>"Redo"
     </button>
     <button on.click={easel.clear_streets()}><Icon name={icons.sprout}/>"Clear streets"</button>

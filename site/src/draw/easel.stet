@@ -1,10 +1,18 @@
 // The state of the drawing tools. Each edit goes straight into the village that's being played.
+import widgets/shortcuts { Command }
 import ../map/layout { Point }
 import ../play/chase
 import ../rules/grid { Corner, Lane }
 import ../rules/village { Landmark }
 import ../villages/places
 import ./tools { Tool, lanes_brushed }
+
+pub type Action = undo | redo
+
+pub const commands: List<Command<Action>> = [
+  Command { id: Action.undo, label: "Undo", keys: "mod+z" },
+  Command { id: Action.redo, label: "Redo", keys: "mod+shift+z" },
+]
 
 data Stroke { pointer: Int, last: Point, has_marked: Bool = false }
 
@@ -23,14 +31,12 @@ pub fn put_down() {
   @stroke = none
 }
 
-pub fn undo() {
+pub fn run(chosen: Action) {
   put_down()
-  places.go_back()
-}
-
-pub fn redo() {
-  put_down()
-  places.go_forward()
+  match chosen {
+    :undo => places.go_back()
+    :redo => places.go_forward()
+  }
 }
 
 pub fn press_lane(lane: Lane) { places.revise(@tool.applied(chase.village, [lane])) }

@@ -1,0 +1,59 @@
+// The key to the map, and the full rules.
+import widgets/dialog
+import widgets/shortcuts
+import ./map/board { Trap }
+import ./map/streets { Gate }
+import ./play/keys
+
+pub view Legend() {
+  <ul class="legend">
+    <li>
+      <svg viewBox="-38 -38 76 76" aria-hidden="true"><Trap turns={3}/></svg>
+      <p>
+        <b>"A trap."</b>
+        " If the baker stops here, and the gates stay as they are, the goose can catch him in that many turns."
+      </p>
+    </li>
+    <li>
+      <svg viewBox="-30 -42 60 60" aria-hidden="true"><Gate is_shut={true}/></svg>
+      <p><b>"A shut gate"</b> " stops everyone, until the goose spends a turn honking it open."</p>
+    </li>
+  </ul>
+}
+
+pub view Rules(on.close) {
+  <dialog.Dialog aria-label="How to play" class="rules" on.close={on.close()}>
+    <h2 tabindex="-1" autofocus>"How to play"</h2>
+    <p>
+      "The baker and the goose take turns. Each steps along a street to the next corner, or waits."
+    </p>
+    <p>
+      <b>"The baker"</b>
+      " wins by reaching the garden path of all five houses. Each takes one loaf. Press a gate beside him to go through and shut it. He can't open it again."
+    </p>
+    <p>
+      <b>"The goose"</b>
+      " wins by stepping onto his corner. In place of a step, it can honk any shut gate open, from anywhere."
+    </p>
+    <p>
+      <b>"Loops keep him safe."</b>
+      " He can circle four or more corners for ever, unless there's a shortcut across. Shutting a gate on the shortcut mends the loop, and a honk spoils it again."
+    </p>
+    <p>
+      <b>"Shaded corners are traps"</b>
+      " with the gates as they stand, so a gate or a honk can change them. A dashed red ring marks a move into one."
+    </p>
+    <h3>"Keys"</h3>
+    <p>
+      <kbd>"W"</kbd> " "
+      <kbd>"E"</kbd> " "
+      <kbd>"A"</kbd> " "
+      <kbd>"D"</kbd> " "
+      <kbd>"Z"</kbd> " "
+      <kbd>"X"</kbd>
+      " step the way that they lie from S. Hold Shift to shut a gate."
+    </p>
+    <shortcuts.Sheet commands={keys.other_commands}/>
+    <footer><button class="primary" on.click={on.close()}>"Got it"</button></footer>
+  </dialog.Dialog>
+}

@@ -1,0 +1,42 @@
+import test_tabs { css, wait }
+import ../screen { open_hamlet, pieces }
+
+with test_tabs
+
+test "the keys step, shut, honk and undo" {
+  tab = open_hamlet()
+  tab.click("Both")
+  tab.press("shift+d")
+  expect pieces(tab) == "C3 C5" and tab.count(css(".board .shut")) == 1
+  tab.press("h")
+  expect tab.count(css(".board .shut")) == 0
+  for letter in ["w", "s", "z", "s", "x", "a"] { tab.press(letter) }
+  expect pieces(tab) == "D3 C4" and tab.attribute(css(".basket"), "aria-label") == "3 loaves left"
+  tab.press("ctrl+z")
+  expect pieces(tab) == "D3 C5"
+}
+
+test "no key goes through a shut gate, or over the grass" {
+  tab = open_hamlet()
+  tab.click("Both")
+  for letter in ["shift+d", "s", "a", "shift+a", "e", "h"] { tab.press(letter) }
+  expect pieces(tab) == "C3 C5" and tab.is_visible("Your move, baker")
+}
+
+test "a key that's pressed on the computer's turn doesn't move the goose" {
+  tab = open_hamlet()
+  tab.press("a")
+  tab.press("a")
+  expect pieces(tab) == "C1 C5"
+  wait(2s)
+  expect pieces(tab) == "C1 C4"
+}
+
+test "the keys don't play while the rules or the drawing tools are open" {
+  (open, close) = each(("How to play", "Got it"), ("Draw a village", "Chase"))
+  tab = open_hamlet()
+  tab.click(open)
+  tab.press("a")
+  tab.click(close)
+  expect pieces(tab) == "C2 C5"
+}
