@@ -5,9 +5,11 @@
 :root {
   --font-heading: "Iowan Old Style", "Palatino Linotype", Palatino, Georgia, "Liberation Serif", serif;
   --radius: 10px;
+  --background: light-dark(#faf2df, #221c17);
+  --card: light-dark(#fffdf7, #2d261f);
+  --muted: light-dark(#f1e5c8, #383027);
+  --secondary: var(--muted);
 }
-
-html, body { background: light-dark(#faf2df, #221c17); }
 
 @media (prefers-reduced-motion: reduce) {
   *, ::before {

@@ -14,7 +14,7 @@ header {
   display: flex;
   flex-wrap: wrap;
   align-items: baseline;
-  gap: 0 1.25rem;
+  gap: 0 min(1.25rem, 2vw);
 }
 
 h1 { font-size: clamp(1.5rem, 5vw, 2.2rem); }
@@ -32,6 +32,14 @@ header p {
 @media (width < 56rem) {
   main {
     grid-template-columns: minmax(0, 1fr);
-    padding: 0.75rem 0.5rem;
+    gap: 0.6rem;
+    padding: 0.5rem;
   }
+
+  header p { display: none; }
+  header .row { margin-left: auto; }
+
+  /* The controls come straight after the map, so that both are on the screen together. */
+  section { display: contents; }
+  section :global(.signpost) { order: 1; }
 }

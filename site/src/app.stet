@@ -62,8 +62,8 @@ view Masthead() {
     <h1>"The Goose " <i>"and the"</i> " Baker"</h1>
     <p>"Five loaves to deliver. One goose with other plans."</p>
     <div class="row">
-      <button class="ghost" on.click={@shows_rules = true}>
-        <Icon name={icons.book_open}/>"How to play"
+      <button class="ghost" aria-label="How to play" on.click={@shows_rules = true}>
+        <Icon name={icons.book_open}/><span class="wide-only">"How to play"</span>
       </button>
       <button
         class="ghost icon"

@@ -111,3 +111,12 @@ test "the shading and the warnings follow the gates" {
   play(tab, ["Start over"])
   expect tab.count(css(".board .shut")) == 0
 }
+
+test "on a phone, the map and the buttons fit the screen together" {
+  tab = open_tab("/")
+  tab.resize(390, 800)
+  tab.click(each("Chase", "Draw a village"))
+  expect not tab.overflows_horizontally(css("html"))
+  undo = tab.bounding_box("Undo")
+  expect undo.y + undo.height < 800.0
+}

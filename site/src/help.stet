@@ -41,7 +41,11 @@ pub view Rules(on.close) {
     </p>
     <p>
       <b>"Shaded corners are traps"</b>
-      " with the gates as they stand, so a gate or a honk can change them. A dashed red ring marks a move into one."
+      " with the gates as they stand, so a gate or a honk can change them. A move into one is marked in red."
+    </p>
+    <p>
+      <b>"Against the computer,"</b>
+      " par is the shortest round that the page has found for the baker. If you're the goose, keep him from the doors: he gets careless as his bread cools."
     </p>
     <h3>"Keys"</h3>
     <p>

@@ -9,10 +9,13 @@
 .news {
   display: grid;
   grid-template-columns: 3.25rem 1fr;
+  grid-template-rows: auto 1fr auto;
   gap: 0.1rem 0.6rem;
 }
 
 .news :global(svg) { grid-row: span 2; }
+
+h2, p { margin: 0; }
 
 h2 { font-size: 1.15rem; }
 

@@ -60,7 +60,7 @@ view Status(bout: Bout) {
         }
       }
     </p>
-    <p class="verdict" class.trapped={@catch_in is not none}>
+    <p class="verdict" class.trapped={@catch_in is not none or bout.game.winner() == :goose}>
       {commentary.verdict(bout, @catch_in)}
     </p>
   </div>

@@ -1,6 +1,5 @@
 .move {
   --ring-color: #1f62c4;
-  --ring-fill: #5ea2ff30;
   box-shadow: 0 0 0 0.25cqw #fffc;
   animation: arrive 0.2s 0.15s backwards;
 }

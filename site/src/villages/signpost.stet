@@ -3,7 +3,7 @@ import icons { Icon }
 import ./places
 
 pub view Signpost() {
-  <div class="row">
+  <div class="row signpost">
     <h2><Icon name={icons.signpost}/>{places.name}</h2>
     <button class="ghost" on.click={places.copy_link()}>
       <Icon name={icons.link}/>"Copy link"
