@@ -3,7 +3,7 @@
 import ../rules/game { Game, Move }
 import ../rules/grid
 import ./atlas { Atlas }
-import ./routes { distances, hungry_doors }
+import ./routes { distances, hungry_doors, unreachable }
 
 const keenest_foresight = 6
 const turns_to_lose_foresight = 2
@@ -26,10 +26,16 @@ pub fn choose(game: Game, idle_turns: Size, edit atlas: Atlas) -> Move {
     next = game.after(move)
     outlook = atlas.outlook(next)
     fright = outlook.catch_in.map(turns => max(0, foresight(idle_turns) + 1 - turns)) else 0
-    (fright, next.loaves, way_to_next_door(next), -outlook.lead)
+    (fright, doors_cut_off(next), next.loaves, way_to_next_door(next), -outlook.lead)
   })
 
   best else panic("waiting is always allowed")
+}
+
+// The doors that he can't reach unless the goose chooses to open a gate.
+fn doors_cut_off(game: Game) -> Int {
+  costs = distances(game.village, game.baker, unreachable)
+  hungry_doors(game).count(door => costs[door] == unreachable)
 }
 
 fn way_to_next_door(game: Game) -> Int {
