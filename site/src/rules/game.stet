@@ -36,6 +36,11 @@ pub fn Game.mover(self) -> Corner {
 }
 
 pub fn Game.allows(self, move: Move) -> Bool {
+  // The steps that are allowed are just the ones that the solver considers.
+  claim if @winner() is none and move is :step(to) {
+    result == (to != @mover() and to != @goose and @village.is_within_a_step(@mover(), to))
+  }
+
   if @winner() is not none { return false }
   match move {
     :step(to) => to != @goose and @village.street_between(@mover(), to).is_passable
@@ -62,6 +67,22 @@ pub fn Game.play(edit self, move: Move) -> Bool {
   claim @village.sites == old @village.sites
   claim every house: House {
     is_fed(@fed, house) == (is_fed(old @fed, house) or @village.sites[house] == @baker)
+  }
+
+  // A loaf leaves the basket just when he reaches a house that has had none.
+  claim match @village.house_at(@baker) {
+    some(house) if not is_fed(old @fed, house) => @loaves == old @loaves - 1
+    else => @loaves == old @loaves
+  }
+
+  // Each move does what it says.
+  claim if result {
+    match move {
+      :step(to) => to == if old @turn == :baker { @baker } else { @goose }
+      :step_and_shut(to) => @baker == to and @village.street_between(old @baker, to) == :shut_gate
+      :honk(lane) => @village.street(lane) == :open_gate
+      :wait => @baker == old @baker and @goose == old @goose
+    }
   }
 
   // A street changes only when the baker shuts its gate behind him, or the goose honks it open.

@@ -43,6 +43,7 @@ pub fn Village.on_grass(sites: [Corner]) -> Village? {
 pub fn Village.street(self, lane: Lane) -> Street { @streets[lane.slot()] }
 
 pub fn Village.street_between(self, a: Corner, b: Corner) -> Street {
+  claim grid.are_neighbors(a, b) or result == :grass
   claim every lane: Lane {
     if lane.joins(a, b) { result == @street(lane) }
   }
@@ -52,6 +53,8 @@ pub fn Village.street_between(self, a: Corner, b: Corner) -> Street {
 
 // Whether someone can get from one corner to the other in a turn, by stepping or by waiting.
 pub fn Village.is_within_a_step(self, from: Corner, to: Corner) -> Bool {
+  claim result == (from == to or @street_between(from, to) is :paved | :open_gate)
+
   from == to or @street_between(from, to).is_passable
 }
 
