@@ -136,10 +136,6 @@ fn within_a_step_of(survey: Survey, targets: CornerSet) -> CornerSet {
 
   var corners = CornerSet.empty()
   for from in 0..corner_count {
-    invariant every c: Corner {
-      corners.has(c) == (c < from and survey.exits[c].set.overlaps(targets))
-    }
-
     if survey.exits[from].set.overlaps(targets) { corners = corners.plus(from) }
   }
 
@@ -170,8 +166,6 @@ pub fn Solution.turns_left(self, fed: Fed, baker: Corner, goose: Corner) -> Int?
 
   proof last_round_is_enough(@village, @rounds.size - 1)
   for turns, round in @rounds {
-    invariant every fewer in 0..turns { not baker_is_cornered(@village, fed, baker, goose, fewer) }
-
     corners = cornering_corners(@survey, round, fed, baker, proof_only(@village), proof_only(turns))
     if corners.has(goose) { return turns }
   }

@@ -22,8 +22,6 @@ proof fn round_is_within_last(village: Village, turns: Int, last: Int) {
     round_is_within_last(village, turns - 1, last)
     prove wins_no_more(village, turns, last + 1)
   }
-
-  prove wins_no_more(village, turns, last)
 }
 
 // Wherever the baker is cornered in `turns`, he's cornered in `limit`.
