@@ -46,7 +46,7 @@ view Page() {
     <section class="stack">
       match @mode {
         :chase => <Board game={chase.bout.game}><MoveTargets/><Honk/><Ending/></Board>
-        :draw => <Board game={Game(chase.village)}><DrawTargets/></Board>
+        :draw => <Board game={Game(chase.village)} shows_guides={true}><DrawTargets/></Board>
       }
       <Signpost/>
     </section>

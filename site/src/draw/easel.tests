@@ -55,6 +55,12 @@ test "a stroke lays streets until it's let go, and is one step to undo" {
   expect tab.is_visible("Grass A1-A2") and tab.is_disabled("Undo")
 }
 
+test "only the streets that have been laid are paved in the picture" {
+  tab = open_easel()
+  play(tab, ["Clear streets", "Grass A1-A2"])
+  expect tab.attribute(css(".streets[stroke='#f3e4bb']"), "d") == "M132 125L275 133"
+}
+
 test "moving the pond moves the goose, and a move that's left half done is dropped" {
   tab = open_easel()
   play(tab, ["Move", "Pick up the pond", "Put it at C4"])

@@ -6,9 +6,9 @@ import ./figures { Figure }
 import ./landmarks { Landmarks }
 import ./layout { position }
 import ./scenery { Scenery }
-import ./streets { Gates, Streets }
+import ./streets { Gates, Guides, Streets }
 
-pub view Board(game: Game, children: view()) {
+pub view Board(game: Game, shows_guides: Bool = false, children: view()) {
   // The shading is derived from the very game that's drawn, so the two can't fall out of step.
   live turns_to_catch = shading(game)
 
@@ -19,6 +19,7 @@ pub view Board(game: Game, children: view()) {
       aria-label={describe(game, @turns_to_catch)}
     >
       <Scenery village={game.village}/>
+      if shows_guides { <Guides/> }
       <Streets village={game.village}/>
       <Traps turns_to_catch={@turns_to_catch} baker={game.baker}/>
       <Landmarks game={game}/>

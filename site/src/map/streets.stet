@@ -3,6 +3,11 @@ import ../rules/grid { Direction, Lane }
 import ../rules/village { Village }
 import ./layout { middle, outline, position }
 
+// Everywhere that a street could run.
+pub view Guides() {
+  <path d={outline(grid.all_lanes)} stroke="#fffa" stroke-width="3" stroke-dasharray="7 7"/>
+}
+
 pub view Streets(village: Village) {
   live lanes = grid.all_lanes.filter(lane => village.street(lane) != :grass)
 
