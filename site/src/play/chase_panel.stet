@@ -53,11 +53,12 @@ view Status(bout: Bout) {
     <p class="latest">
       if chase.hint is some(hint) {
         {hint.words()}
+      } else if bout.turns.last() is some(turn) {
+        {commentary.report(turn)}
+      } else if bout.side == :goose {
+        "Catch him before he reaches all five houses."
       } else {
-        {
-          bout.turns.last().map(commentary.report)
-            else "Five houses want bread. Press a ring to step there."
-        }
+        "Five houses want bread. Press a ring to step there."
       }
     </p>
     <p class="verdict" class.trapped={@catch_in is not none or bout.game.winner() == :goose}>

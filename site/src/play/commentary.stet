@@ -13,7 +13,7 @@ pub fn landmark_name(landmark: Landmark) -> Str { landmark_names[landmark] }
 pub fn headline(bout: Bout) -> Str {
   match (bout.game.winner(), bout.game.turn, bout.awaits_person()) {
     (some(:baker), _, _) => "Every loaf delivered!"
-    (some(:goose), _, _) => "Honk! The baker is caught."
+    (some(:goose), _, _) => "The baker is caught!"
     (none, :baker, true) => "Your move, baker"
     (none, :goose, true) => "Your move, goose"
     (none, :baker, false) => "The baker hurries on…"

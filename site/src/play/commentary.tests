@@ -17,7 +17,7 @@ test "a whole bout is told as it happened" {
     "The baker waited.",
     "The goose pounced.",
   ]
-  expect headline(bout) == "Honk! The baker is caught."
+  expect headline(bout) == "The baker is caught!"
   expect verdict(bout, none) == "The goose wins in 4 turns."
 }
 
