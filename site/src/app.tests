@@ -120,3 +120,28 @@ test "on a phone, the map and the buttons fit the screen together" {
   undo = tab.bounding_box("Undo")
   expect undo.y + undo.height < 800.0
 }
+
+test "a person who plays the goose can herd the baker into a dead end" {
+  tab = open_hamlet()
+  play(tab, ["Goose"])
+  for _ in 0..30 {
+    if tab.is_disabled("Hint") { break }
+    play(tab, ["Hint", css(".hinted")])
+  }
+
+  expect tab.is_visible("The baker is caught!")
+}
+
+test "a village with a gate on every lane can be played" {
+  set_time_limit(2m)
+
+  // In a link, "q" is three open gates and "_" is three shut ones.
+  tab = open_tab("/?village=AFaefGM{each("q", "_").repeat(25)}")
+  play(tab, ["Hint", "Wait"])
+  expect tab.count(css(".board .gate")) == 75 and tab.is_visible("Your move, baker")
+}
+
+test "pressing things at random breaks nothing" {
+  set_time_limit(2m)
+  open_hamlet().run_random_steps(60)
+}

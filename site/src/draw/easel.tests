@@ -95,3 +95,24 @@ test "a drawing outlasts a new village and a closed tab" {
   play(later, ["Draw a village", "Last drawing"])
   expect shaded(later) == "A1:7 C4:1"
 }
+
+test "a second finger doesn't pave the ground between the two" {
+  tab = open_easel()
+  scale = tab.bounding_box(css(".brush")).width / layout.width
+  (left, right) = (position(0), position(3))
+  tab.finger_down(css(".brush"), left.x * scale, left.y * scale)
+  tab.finger_down(css(".brush"), right.x * scale, right.y * scale, finger: 2)
+  tab.finger_move(css(".brush"), left.x * scale - 20.0, left.y * scale)
+  expect tab.is_disabled("Undo")
+}
+
+test "undoing in the middle of a stroke ends the stroke" {
+  tab = open_easel()
+  point_at(tab, 0)
+  tab.pointer_down()
+  point_at(tab, 1)
+  expect tab.is_visible("Street A1-A2")
+  tab.press("ctrl+z")
+  point_at(tab, 2)
+  expect tab.is_visible("Grass A1-A2") and tab.is_visible("Grass A2-A3")
+}
