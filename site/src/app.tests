@@ -1,4 +1,5 @@
-import test_tabs { css, open_tab, wait }
+import test_tabs { BrowserTab, css, open_tab, wait }
+import ./map/layout { Point }
 import ./screen { open_hamlet, pieces, play, shaded }
 
 with test_tabs
@@ -144,4 +145,27 @@ test "a village with a gate on every lane can be played" {
 test "pressing things at random breaks nothing" {
   set_time_limit(2m)
   open_hamlet().run_random_steps(60)
+}
+
+fn middle_of(tab: BrowserTab, target: Str) -> Point {
+  box = tab.bounding_box(target)
+  Point { x: box.x + box.width / 2.0, y: box.y + box.height / 2.0 }
+}
+
+test "each ring lies over the corner or the gate that it stands for" {
+  tab = open_hamlet()
+  for (ring, spot) in [
+    ("Step west", "[data-trap=C1]"),
+    ("Step southeast", "[data-trap=D3]"),
+    ("Step east and shut the gate", "[data-gate=C2-C3]"),
+  ] {
+    expect middle_of(tab, ring).distance_to(middle_of(tab, css(spot))) < 10.0
+  }
+}
+
+test "the house that he calls at is the one that's fed, and it takes only one loaf" {
+  tab = open_hamlet()
+  play(tab, ["Both", "Step northeast", "Wait", "Step southwest", "Wait", "Step northeast"])
+  expect tab.count(css(".fed")) == 1 and tab.count(css("[data-site=B3] .fed")) == 1
+  expect tab.attribute(css(".basket"), "aria-label") == "4 loaves left"
 }
