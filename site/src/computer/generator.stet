@@ -86,13 +86,23 @@ fn place_landmarks(edit village: Village, edit rng: Rng) {
   for landmark, wanted in streets_wanted {
     free.sort_by(corner => {
       is_crowded = taken.any(site => grid.are_neighbors(site, corner))
-      (is_crowded, (street_count(village, corner) - wanted).abs())
+      (
+        is_crowded or has_gate_behind(village, corner),
+        (street_count(village, corner) - wanted).abs(),
+      )
     })
 
     site = free.remove(0)
     village.move_landmark(landmark, site)
     taken.push(site)
   }
+}
+
+// A landmark is drawn north of its corner, where it would overlap such a gate.
+fn has_gate_behind(village: Village, corner: Corner) -> Bool {
+  grid.neighbors[corner].any(other => {
+    grid.row(other) < grid.row(corner) and village.street_between(corner, other) == :open_gate
+  })
 }
 
 fn street_count(village: Village, corner: Corner) -> Int {

@@ -11,7 +11,7 @@ import ../rules/postcode
 import ../rules/village { Village }
 import ./bout { Bout, Side }
 
-// The generator made this one from seed 12. It's fixed so that the first screen needs no search.
+// This one was picked from generated villages. It's fixed so that the first screen needs no search.
 const first_village =
   postcode.decode("MVafXHDRBUFWRhVFSUQFFUVYAkQUkREU") else panic("it's a whole village")
 
