@@ -7,7 +7,7 @@
   --radius: 10px;
   --background: light-dark(#faf2df, #221c17);
   --card: light-dark(#fffdf7, #2d261f);
-  --muted: light-dark(#f3e8cd, #383027);
+  --muted: light-dark(#f3e8cd, #342c24);
   --secondary: var(--muted);
 }
 
