@@ -32,14 +32,36 @@ pub fn Game.winner(self) -> Role? {
 
 // The corner of whoever has the turn.
 pub fn Game.mover(self) -> Corner {
+  claim result == match @turn {
+    :baker => @baker
+    :goose => @goose
+  }
+
   if @turn == :baker { @baker } else { @goose }
 }
 
 pub fn Game.allows(self, move: Move) -> Bool {
+  // Nothing is allowed once the game is over.
+  claim if @winner() is not none { not result }
+
   // The steps that are allowed are just the ones that the solver considers.
   claim if @winner() is none and move is :step(to) {
     result == (to != @mover() and to != @goose and @village.is_within_a_step(@mover(), to))
   }
+
+  // Only the baker shuts a gate, by going through an open one that the goose isn't behind.
+  claim if @winner() is none and move is :step_and_shut(to) {
+    result
+      == (@turn == :baker and to != @goose and @village.street_between(@baker, to) == :open_gate)
+  }
+
+  // Only the goose honks, at any gate that's shut, however far away.
+  claim if @winner() is none and move is :honk(lane) {
+    result == (@turn == :goose and @village.street(lane) == :shut_gate)
+  }
+
+  // Either of them may wait, so nobody is ever left without a move.
+  claim if @winner() is none and move == :wait { result }
 
   if @winner() is not none { return false }
   match move {
@@ -62,6 +84,9 @@ pub fn Game.play(edit self, move: Move) -> Bool {
     or (old @village).street_between(old @baker, @baker) is :paved | :open_gate
   claim @goose == old @goose
     or (old @village).street_between(old @goose, @goose) is :paved | :open_gate
+
+  // Nobody loses by their own move. So the baker never walks into the goose, by any kind of move.
+  claim if result and @winner() is some(winner) { winner == old @turn }
 
   // A house is fed when the baker first reaches it, and stays fed.
   claim @village.sites == old @village.sites

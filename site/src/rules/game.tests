@@ -25,6 +25,18 @@ test "the baker can't walk into the goose" {
   expect not played(hamlet(), [:step(15), :step(16)]).allows(:step(16))
 }
 
+test "nor can he walk into it through a gate, whether or not he shuts it" {
+  game = played(hamlet(), [:wait, :step(16), :wait, :step(15)])
+  expect game.moves() == [:step(8), :step(13), :step(21), :wait]
+}
+
+test "only the goose honks, and only at a shut gate" {
+  honk = Move.honk(lane(14, 15))
+  expect played(hamlet(), [:step_and_shut(15)]).moves() == [:step(16), honk, :wait]
+  expect not played(hamlet(), [:step_and_shut(15), :wait]).allows(honk)
+  expect not played(hamlet(), [:wait]).allows(honk)
+}
+
 test "a house takes one loaf, however often the baker calls" {
   expect played(hamlet(), [:step(8), :wait, :wait, :wait, :step(14), :wait, :step(8)]).loaves == 4
 }
