@@ -19,14 +19,22 @@ pub type Game {
   claim @loaves == hungry_count(@fed)
   // The baker never stands at a door without having delivered there.
   claim after_visit(@village, @fed, @baker) == @fed
+  // They can't both have won.
+  claim @baker != @goose or @loaves > 0
 
 pub fn Game.new(village: Village) -> Game {
-  claim result.loaves == 5 and result.winner() is none
+  claim identical(result.village, village)
+  claim result.baker == village.sites[bakery] and result.goose == village.sites[pond]
+  claim result.turn == :baker and result.winner() is none
+  claim result.loaves == 5 and every house: House { not is_fed(result.fed, house) }
 
   Game { village, baker: village.sites[bakery], goose: village.sites[pond] }
 }
 
 pub fn Game.winner(self) -> Role? {
+  claim (result == :goose) == (@baker == @goose)
+  claim (result == :baker) == every house: House { is_fed(@fed, house) }
+
   if @baker == @goose { :goose } else if @loaves == 0 { :baker } else { none }
 }
 
@@ -137,6 +145,8 @@ pub fn Game.play(edit self, move: Move) -> Bool {
 }
 
 fn Game.walk_baker(edit self, to: Corner) {
+  proved require to != @goose
+
   fed = after_visit(@village, @fed, to)
   if fed != @fed { @loaves -= 1 }
   @fed = fed

@@ -50,6 +50,11 @@ test "the fifth loaf wins, and ends the game" {
   expect game.after(:step(0)).moves() == []
 }
 
+test "a catch ends the game" {
+  game = played(hamlet(), [:step_and_shut(15), :step(16), :wait, :step(15)])
+  expect game.winner() == :goose and game.moves() == []
+}
+
 test "every allowed move is listed" (seed: u32, turns: u8) {
   game = wandered(seed, turns)
   steps = grid.all_corners.flat_map(to => [Move.step(to), Move.step_and_shut(to)])
