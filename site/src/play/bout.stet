@@ -22,11 +22,34 @@ pub type Bout {
   pub readonly game: Game,
   pub readonly turns: List<Turn> = [],
 }
+  // The turns are a run of allowed moves, from a new game to the one in progress. So whatever
+  // `Game.play` promises of one move holds of a whole bout, however much of it was undone.
+  claim is_new(game_after(0, @turns, @game))
+  claim every at in 0..@turns.size { @turns[at].leads_to(game_after(at + 1, @turns, @game)) }
 
-pub fn Bout.new(village: Village, side: Side) -> Bout { Bout { side, game: Game(village) } }
+// The game as it stood after the first `count` turns.
+spec fn game_after(count: Int, turns: [Turn], latest: Game) -> Game {
+  if count < turns.size { turns[count].before } else { latest }
+}
+
+spec fn is_new(game: Game) -> Bool { game == Game(game.village) }
+
+spec fn Turn.leads_to(self, next: Game) -> Bool {
+  @before.allows(@move) and @before.after(@move) == next
+}
+
+pub fn Bout.new(village: Village, side: Side) -> Bout {
+  claim result.game == Game(village) and result.side == side and result.turns.is_empty()
+
+  Bout { side, game: Game(village) }
+}
 
 // The village as it was before anyone touched a gate.
-pub fn Bout.village(self) -> Village { (@turns.first()?.before else @game).village }
+pub fn Bout.village(self) -> Village {
+  claim result == game_after(0, @turns, @game).village
+
+  (@turns.first()?.before else @game).village
+}
 
 pub fn Bout.awaits_person(self) -> Bool { @game.winner() is none and plays(@side, @game.turn) }
 
@@ -36,16 +59,45 @@ pub fn Bout.awaits_computer(self) -> Bool {
 
 // Returns false, and changes nothing, if the move isn't allowed.
 pub fn Bout.play(edit self, move: Move) -> Bool {
+  claim result == (old @game).allows(move)
+  claim if result {
+    @game == (old @game).after(move) and @turns == old @turns + [Turn { before: old @game, move }]
+  } else {
+    identical(self, old self)
+  }
+
+  claim @side == old @side and @village() == old @village()
+
   before = copy @game
   if not @game.play(move) { return false }
   @turns.push(Turn { before, move })
   true
 }
 
-pub fn Bout.can_undo(self) -> Bool { @last_turn_by_person() is not none }
+pub fn Bout.can_undo(self) -> Bool {
+  claim result == any turn in @turns { plays(@side, turn.before.turn) }
+
+  @last_turn_by_person() is not none
+}
 
 // Takes back a person's last move, along with the computer's reply.
 pub fn Bout.undo(edit self) {
+  // The whole game comes back as it stood then, with its gates and its loaves.
+  claim @turns.size <= old @turns.size and @turns == (old @turns)[..@turns.size]
+  claim @game == game_after(@turns.size, old @turns, old @game)
+  claim @side == old @side and @village() == old @village()
+
+  // The first move that's taken back is a person's, and no other is.
+  claim if old @can_undo() {
+    @turns.size < old @turns.size and @awaits_person()
+  } else {
+    identical(self, old self)
+  }
+
+  claim every at in @turns.size + 1..old @turns.size {
+    not plays(@side, (old @turns)[at].before.turn)
+  }
+
   at = @last_turn_by_person() else return
   @game = @turns[at].before
   @turns.truncate(at)

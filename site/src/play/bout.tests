@@ -1,4 +1,4 @@
-import ../rules/samples { hamlet }
+import ../rules/samples { hamlet, lane }
 
 fn bout_after(side: Side, moves: [Move]) -> Bout {
   var bout = Bout(hamlet(), side)
@@ -33,4 +33,12 @@ test "idle turns count from the last delivery" {
   expect bout_after(:both, [:wait, :wait, :wait, :wait]).idle_turns() == 2
   expect bout_after(:both, [:wait, :wait, :step(8), :wait]).idle_turns() == 0
   expect bout_after(:both, [:step(8), :wait, :step(14), :wait, :step(8)]).idle_turns() == 2
+}
+
+test "undo opens the gate again, and puts the loaf back in the basket" {
+  moves: List<Move> = [:step_and_shut(15), :wait, :step(8)]
+  expect bout_after(:both, moves).village() == hamlet()
+  expect undone(:both, moves).game.loaves == 5
+  expect undone(:both, moves).game.village.lanes_with(:shut_gate) == [lane(14, 15)]
+  expect undone(:baker, moves[..2]).game == Game(hamlet())
 }

@@ -83,6 +83,7 @@ pub fn Game.allows(self, move: Move) -> Bool {
 
 // Returns false, and changes nothing, if the move isn't allowed.
 pub fn Game.play(edit self, move: Move) -> Bool {
+  claim never panics
   claim result == old @allows(move)
   claim if result { @turn != old @turn } else { identical(self, old self) }
   claim if old @turn == :baker { @goose == old @goose } else { @baker == old @baker }
@@ -153,10 +154,13 @@ fn Game.walk_baker(edit self, to: Corner) {
   @baker = to
 }
 
-// The game as it would be after a move, which has to be allowed.
+// The game as it would be after a move.
 pub fn Game.after(self, move: Move) -> Game {
+  require @allows(move)
+  claim never panics
+
   var next = copy self
-  if not next.play(move) { panic("that move isn't allowed") }
+  _ = next.play(move)
   next
 }
 
