@@ -113,6 +113,16 @@ test "the shading and the warnings follow the gates" {
   expect tab.count(css(".board .shut")) == 0
 }
 
+test "none of the goose's moves is marked in red, even one that traps the baker" {
+  tab = open_hamlet()
+  play(tab, ["Both", "Step east", "Step west"])
+  expect tab.attribute("Step west", "aria-description") == "This leaves the baker trapped."
+  play(tab, ["Step west and shut the gate"])
+  expect tab.count(css(".move")) == 3 and tab.count(css(".risky, .move[aria-description]")) == 0
+  play(tab, ["Honk open the gate at C2-C3"])
+  expect tab.count(css(".verdict.trapped")) == 1
+}
+
 test "on a phone, the map and the buttons fit the screen together" {
   tab = open_tab("/")
   tab.resize(390, 800)

@@ -2,7 +2,7 @@
 import ../map/layout { Point, middle, position }
 import ../map/target { Target }
 import ../rules/game { Game, Move }
-import ../rules/traps { shading }
+import ../rules/traps { leaves_baker_trapped }
 import ./chase
 import ./commentary
 
@@ -37,9 +37,4 @@ fn place(game: Game, move: Move) -> Point? {
     :honk(lane) => middle(lane)
     :wait => none
   }
-}
-
-fn leaves_baker_trapped(game: Game, move: Move) -> Bool {
-  next = game.after(move)
-  game.turn == :baker and shading(next)[next.baker] is not none
 }

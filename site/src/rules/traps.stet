@@ -1,7 +1,7 @@
 // Which corners are shaded. Nothing is kept from one call to the next, so shading can't outlive the
 // streets and gates that it was worked out for.
 import ./deliveries { after_visit }
-import ./game { Game }
+import ./game { Game, Move }
 import ./grid { Corner, corner_count }
 import ./pursuit { baker_is_cornered, goose_can_force }
 import ./solver { Solution, solve }
@@ -56,4 +56,24 @@ fn trap_at(game: Game, solution: Solution, corner: Corner) -> Int? {
   }
 
   solution.turns_to_catch(after_visit(game.village, game.fed, corner), corner, game.goose)
+}
+
+// Whether a move is marked in red.
+pub fn leaves_baker_trapped(game: Game, move: Move) -> Bool {
+  require game.allows(move)
+
+  // A trap is what the goose wants, so it's never warned off one.
+  claim if game.turn == :goose { not result }
+
+  // The baker is warned just when the goose could force a catch, with the gates as he leaves them.
+  claim if game.turn == :baker { result == is_lost(game.after(move)) }
+
+  next = game.after(move)
+  game.turn == :baker and shading(next)[next.baker] is not none
+}
+
+spec fn is_lost(game: Game) -> Bool {
+  any turns: Size {
+    goose_can_force(game.village, game.fed, game.baker, game.goose, turns)
+  }
 }
