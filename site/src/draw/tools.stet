@@ -27,7 +27,27 @@ table worked(tool: Tool, street: Street) -> Street {
   _       | _                => street
 }
 
+// The eraser leaves nothing behind, and laying a street never takes down or opens a gate.
+claim every street: Street { worked(:erase, street) == :grass }
+
+claim every street: Street {
+  worked(:street, street) == if street == :grass { :paved } else { street }
+}
+
 pub fn Tool.applied(self, take village: Village, lanes: [Lane]) -> Village {
+  // A tool touches only the lanes that it's used on.
+  claim result.sites == old village.sites
+  claim every lane: Lane {
+    lanes.has(lane) or result.street(lane) == (old village).street(lane)
+  }
+
+  // It does its work on each of those. A brush may pass over one twice, to no more effect.
+  claim if @is_brush() or lanes.size == 1 {
+    every lane in lanes {
+      result.street(lane) == worked(self, (old village).street(lane))
+    }
+  }
+
   for lane in lanes { village.set_street(lane, worked(self, village.street(lane))) }
   village
 }

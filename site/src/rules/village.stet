@@ -36,6 +36,11 @@ fn are_distinct(sites: [Corner]) -> Bool {
 
 // A village with no streets yet. Returns none unless each landmark is given a corner of its own.
 pub fn Village.on_grass(sites: [Corner]) -> Village? {
+  claim (result is not none) == (sites.size == landmark_count and are_distinct(sites))
+  claim if result is some(village) {
+    village.sites == sites and every lane: Lane { village.street(lane) == :grass }
+  }
+
   if sites.size != landmark_count or not are_distinct(sites) { return none }
   Village { streets: List.filled(slot_count, Street.grass), sites }
 }
@@ -83,7 +88,12 @@ pub fn Village.house_at(self, corner: Corner) -> House? {
 
 // If another landmark is on that corner, the two change places.
 pub fn Village.move_landmark(edit self, landmark: Landmark, to: Corner) {
-  claim @sites[landmark] == to
+  claim @sites[landmark] == to and @streets == old @streets
+  claim every other: Landmark {
+    if other != landmark {
+      @sites[other] == if old @sites[other] == to { old @sites[landmark] } else { old @sites[other] }
+    }
+  }
 
   if @landmark_at(to) is some(other) { @sites.swap(landmark, other) } else { @sites[landmark] = to }
 }
