@@ -1,8 +1,17 @@
 // Ways for the page tests to read the map.
 import test_tabs { BrowserTab, css, open_tab, wait }
+import ./map/layout { outline }
+import ./rules/deliveries { is_fed }
+import ./rules/game { Game }
+import ./rules/grid
 import ./rules/postcode
 import ./rules/samples
-import ./rules/grid
+import ./rules/traps { shading }
+import ./rules/village { Village, house_count }
+
+pub fn open_village(village: Village) -> BrowserTab {
+  open_tab("/?village={postcode.encode(village)}")
+}
 
 // Opens the hamlet that's drawn in rules/samples.tests. Its corners have these names:
 //
@@ -13,7 +22,7 @@ import ./rules/grid
 //     C1--C2-g-C3--C4--C5
 //           \ /
 //           D3
-pub fn open_hamlet() -> BrowserTab { open_tab("/?village={postcode.encode(samples.hamlet())}") }
+pub fn open_hamlet() -> BrowserTab { open_village(samples.hamlet()) }
 
 // The corners where the baker and the goose are drawn.
 pub fn pieces(tab: BrowserTab) -> Text {
@@ -32,6 +41,35 @@ pub fn shaded(tab: BrowserTab) -> Text {
   }
 
   found.join(" ")
+}
+
+// Reads the whole map back. `shading` is proved, so it can say what the page should show.
+pub fn expect_map(tab: BrowserTab, game: Game) {
+  village = game.village
+  traps = shading(game)
+  expect shaded(tab)
+    == grid.all_corners.filter_map(corner => "{grid.name(corner)}:{try traps[corner]}").join(" ")
+  expect pieces(tab) == "{grid.name(game.baker)} {grid.name(game.goose)}"
+
+  streets = grid.all_lanes.filter(lane => village.street(lane) != :grass)
+  expect tab.count(css(".streets[d='{outline(streets)}']")) == 2
+  gates = village.lanes_with(:open_gate).map(lane => "[data-gate={lane.name()}] .gate:not(.shut)")
+    + village.lanes_with(:shut_gate).map(lane => "[data-gate={lane.name()}] .gate.shut")
+  expect_only(tab, ".board .gate", gates)
+
+  houses = List.filled_by(house_count, house => {
+    state = if is_fed(game.fed, house) { ".fed" } else { ":not(.fed)" }
+    "[data-site={grid.name(village.sites[house])}] .house{state}"
+  })
+
+  expect_only(tab, ".board .house", houses)
+  expect_only(tab, "[data-site]", village.sites.map(site => "[data-site={grid.name(site)}]"))
+}
+
+// The page has an element for each of these selectors, and no more of that kind.
+pub fn expect_only(tab: BrowserTab, kind: Str, selectors: [Text]) {
+  expect selectors.filter(selector => tab.count(css(selector)) != 1) == []
+  expect tab.count(css(kind)) == selectors.size
 }
 
 // Presses each control, and gives the computer time to reply.

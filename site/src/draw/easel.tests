@@ -1,6 +1,8 @@
 import test_tabs { BrowserTab, css, open_tab, wait }
 import ../map/layout { position }
-import ../screen { open_hamlet, pieces, play, shaded }
+import ../rules/game { Game }
+import ../rules/samples { hamlet, played }
+import ../screen { expect_map, open_hamlet, pieces, play, shaded }
 
 with test_tabs
 
@@ -75,6 +77,18 @@ test "looking at the drawing tools keeps the chase, and an edit starts it over" 
   expect pieces(tab) == "C1 C4" and tab.count(css("[data-site=C1] .fed")) == 1
   play(tab, ["Draw a village", "Grass A1-A2", "Chase"])
   expect pieces(tab) == "C2 C5" and tab.count(css(".fed")) == 0
+}
+
+test "the drawing shows the village, and not the gates, loaves or traps of a chase in it" {
+  tab = open_hamlet()
+  play(tab, ["Both", "Step east and shut the gate", "Step west", "Step northwest"])
+  in_progress = played(hamlet(), [:step_and_shut(15), :step(16), :step(8)])
+  expect shaded(tab) != hamlet_traps
+  tab.click("Draw a village")
+  expect shaded(tab) == hamlet_traps and tab.is_visible("Open gate C2-C3")
+  expect_map(tab, Game(hamlet()))
+  tab.click("Chase")
+  expect_map(tab, in_progress)
 }
 
 test "an edit drops the old par" {

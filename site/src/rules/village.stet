@@ -91,7 +91,8 @@ pub fn Village.move_landmark(edit self, landmark: Landmark, to: Corner) {
   claim @sites[landmark] == to and @streets == old @streets
   claim every other: Landmark {
     if other != landmark {
-      @sites[other] == if old @sites[other] == to { old @sites[landmark] } else { old @sites[other] }
+      @sites[other]
+        == if old @sites[other] == to { old @sites[landmark] } else { old @sites[other] }
     }
   }
 
