@@ -1,9 +1,9 @@
 // Ways for the page tests to read the map.
 import test_tabs { BrowserTab, css, open_tab, wait }
-import ./map/layout { outline }
+import ./map/layout { outline, position }
 import ./rules/deliveries { is_fed }
 import ./rules/game { Game }
-import ./rules/grid
+import ./rules/grid { Corner }
 import ./rules/postcode
 import ./rules/samples
 import ./rules/traps { shading }
@@ -78,4 +78,10 @@ pub fn play(tab: BrowserTab, labels: [Str]) {
     tab.click(label)
     wait(500ms)
   }
+}
+
+// Moves the pointer to a corner, while a brush is in use.
+pub fn point_at(tab: BrowserTab, corner: Corner) {
+  scale = tab.bounding_box(css(".brush")).width / layout.width
+  tab.point_at(css(".brush"), position(corner).x * scale, position(corner).y * scale)
 }

@@ -2,7 +2,7 @@ import test_tabs { BrowserTab, css, open_tab, wait }
 import ../map/layout { position }
 import ../rules/game { Game }
 import ../rules/samples { hamlet, played }
-import ../screen { expect_map, open_hamlet, pieces, play, shaded }
+import ../screen { expect_map, open_hamlet, pieces, play, point_at, shaded }
 
 with test_tabs
 
@@ -12,11 +12,6 @@ fn open_easel() -> BrowserTab {
   tab = open_hamlet()
   tab.click("Draw a village")
   tab
-}
-
-fn point_at(tab: BrowserTab, corner: Corner) {
-  scale = tab.bounding_box(css(".brush")).width / layout.width
-  tab.point_at(css(".brush"), position(corner).x * scale, position(corner).y * scale)
 }
 
 test "editing a street clears the shading and works it out again" {

@@ -2,6 +2,7 @@
 import random
 import ./game { Game, Move }
 import ./grid { Corner, Lane, lane_between }
+import ./postcode
 import ./village { Street, Village, landmark_count }
 
 pub fn lane(a: Corner, b: Corner) -> Lane { lane_between(a, b) else panic("they aren't neighbors") }
@@ -25,6 +26,19 @@ pub fn hamlet() -> Village {
   pave(edit village, [0, 6, 13, 14, 8, 15, 16, 17])
   pave(edit village, [14, 21, 15])
   village.set_street(lane(14, 15), :open_gate)
+  village
+}
+
+// A generated village, with a street to every corner and six gates. The page opens on it.
+pub fn town() -> Village {
+  postcode.decode("MVafXHDRBUFWRhVFSUQFFUVYAkQUkREU") else panic("it's a whole village")
+}
+
+// One street winds through all 32 corners, with the pond at one end and the houses at the other.
+pub fn ribbon() -> Village {
+  var village = Village.on_grass([27, 28, 29, 30, 31, 15, 0]) else panic("the sites are distinct")
+  pave(edit village, [0, 1, 2, 3, 4, 5, 12, 11, 10, 9, 8, 7, 6, 13, 14, 15, 16, 17, 18])
+  pave(edit village, [18, 25, 24, 23, 22, 21, 20, 19, 26, 27, 28, 29, 30, 31])
   village
 }
 
