@@ -1,11 +1,13 @@
 // "Editing a street clears and recomputes all shading": each way of editing, in villages that fill
 // the grid, with the whole map read back after each edit.
-import test_tabs { BrowserTab, css }
+import random { Rng }
+import test_tabs { BrowserTab, css, wait }
+import ../play/commentary { landmark_name }
 import ../rules/game { Game }
 import ../rules/grid { Corner, Lane }
-import ../rules/samples { lane, ribbon, town }
+import ../rules/samples { lane, ribbon, scribble, town }
 import ../rules/traps { shading }
-import ../rules/village { Street, Village, pond }
+import ../rules/village { Street, Village, landmark_count, pond }
 import ../screen { expect_map, open_village, play, point_at, shaded }
 
 with test_tabs
@@ -83,4 +85,66 @@ test "the shading follows a house, though no street or piece has moved" {
   expect tab.texts(css("[data-trap]")) == ["1"] + List<Text>.filled(30, "31")
   tab.click("Undo")
   expect shaded(tab) == "A2:1"
+}
+
+type Edit = lay | erase | gate | move | undo | redo
+
+// Edits the page, and returns the village that should result. It doesn't call the real tools.
+fn edit_at_random(tab: BrowserTab, take village: Village, kind: Edit, edit rng: Rng) -> Village {
+  if kind == :move {
+    (landmark, corner) = (rng.below(landmark_count), rng.below(grid.corner_count))
+    play(tab, ["Move", "Pick up the {landmark_name(landmark)}", "Put it at {grid.name(corner)}"])
+    village.move_landmark(landmark, corner)
+    return village
+  }
+
+  edited = grid.all_lanes[rng.below(grid.all_lanes.size)]
+  (tool, street) = match (kind, village.street(edited)) {
+    (:lay, :grass) => ("Street", Street.paved)
+    (:lay, standing) => ("Street", standing)
+    (:erase, _) => ("Erase", Street.grass)
+    (_, :open_gate) => ("Gate", Street.shut_gate)
+    (_, :shut_gate) => ("Gate", Street.paved)
+    else => ("Gate", Street.open_gate)
+  }
+
+  tab.click(tool)
+  tab.press_in(css(".dot[aria-label$='{edited.name()}']"), "enter")
+  village.set_street(edited, street)
+  village
+}
+
+test "through a random run of edits, undos and redos, the map agrees with a plain list of villages" {
+  set_time_limit(2m)
+  seed = u32(each(0..3))
+  var rng = random.new(seed), versions: List<Village> = [scribble(seed)], at = 0
+  tab = open_easel(versions[0])
+  for _ in 0..30 {
+    match Edit.all[rng.below(Edit.all.size)] {
+      :undo => {
+        tab.press("ctrl+z")
+        at = max(at - 1, 0)
+      }
+      :redo => {
+        tab.press("ctrl+shift+z")
+        at = min(at + 1, versions.size - 1)
+      }
+      kind => {
+        edited = edit_at_random(tab, versions[at], kind, edit rng)
+        if edited != versions[at] {
+          at += 1
+          versions = versions[..at] + [edited]
+        }
+      }
+    }
+
+    expect_map(tab, Game(versions[at]))
+    expect tab.is_disabled("Undo") == (at == 0)
+    expect tab.is_disabled("Redo") == (at == versions.size - 1)
+  }
+
+  // The address has kept up, and the chase opens on the same map.
+  wait(1s)
+  tab.reload()
+  expect_map(tab, Game(versions[at]))
 }
