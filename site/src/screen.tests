@@ -51,6 +51,11 @@ pub fn expect_map(tab: BrowserTab, game: Game) {
     == grid.all_corners.filter_map(corner => "{grid.name(corner)}:{try traps[corner]}").join(" ")
   expect pieces(tab) == "{grid.name(game.baker)} {grid.name(game.goose)}"
 
+  // A screen reader is told of the same traps.
+  names = grid.all_corners.filter(corner => traps[corner] is not none).map(grid.name)
+  (_, spoken) = (tab.attribute(css(".board > svg"), "aria-label") else "").cut_text("Traps: ")
+  expect spoken == if names.is_empty() { "none." } else { "{names.join(", ")}." }
+
   streets = grid.all_lanes.filter(lane => village.street(lane) != :grass)
   expect tab.count(css(".streets[d='{outline(streets)}']")) == 2
   gates = village.lanes_with(:open_gate).map(lane => "[data-gate={lane.name()}] .gate:not(.shut)")

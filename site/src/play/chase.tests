@@ -1,0 +1,91 @@
+// The rules are proved of a `Game`. These check that the page shows that game, and that its
+// controls make the moves that they name.
+import random
+import test_tabs { BrowserTab, css }
+import ../rules/grid { Corner }
+import ../rules/samples { scribble }
+import ../rules/traps { leaves_baker_trapped, shading }
+import ../screen { expect_map, expect_only, open_village }
+
+with test_tabs
+
+// A step's name and its key, by how much it adds to the corner's number.
+fn heading(from: Corner, to: Corner) -> (Str, Str) {
+  match to - from {
+    -7 => ("northwest", "w")
+    -6 => ("northeast", "e")
+    -1 => ("west", "a")
+    1 => ("east", "d")
+    6 => ("southwest", "z")
+    else => ("southeast", "x")
+  }
+}
+
+fn control_for(game: Game, move: Move) -> Text {
+  match move {
+    :step(to) if to == game.baker => "Catch the baker"
+    :step(to) => "Step {heading(game.mover(), to).0}"
+    :step_and_shut(to) => "Step {heading(game.mover(), to).0} and shut the gate"
+    :honk(lane) => "Honk open the gate at {lane.name()}"
+    :wait => "Wait"
+  }
+}
+
+fn make_move(tab: BrowserTab, game: Game, move: Move, by_key: Bool) {
+  match move {
+    :step(to) if by_key => tab.press(heading(game.mover(), to).1)
+    :step_and_shut(to) if by_key => tab.press("shift+{heading(game.mover(), to).1}")
+    :wait if by_key => tab.press("s")
+    else => tab.click(control_for(game, move))
+  }
+}
+
+fn expect_chase(tab: BrowserTab, game: Game) {
+  expect_map(tab, game)
+  expect tab.count(css(".basket .gone")) == 5 - game.loaves
+
+  rings = game.moves().filter(move => move != :wait).map(move => {
+    color = if leaves_baker_trapped(game, move) { ".risky" } else { ":not(.risky)" }
+    ".move{color}[aria-label='{control_for(game, move)}']"
+  })
+
+  expect_only(tab, ".move", rings)
+
+  verdict = match (game.winner(), shading(game)[game.baker]) {
+    (some(winner), _) => "The {winner.name} wins"
+    (none, some(turns)) => "can catch him in {turns} turn"
+    (none, none) => "the baker can get away"
+  }
+
+  expect tab.has_text(css(".verdict"), verdict)
+}
+
+test "through a random bout with undos, the page agrees with a plain list of games" {
+  set_time_limit(2m)
+  seed = u32(each(0..4))
+  var rng = random.new(seed)
+  var game = Game(scribble(seed))
+  var earlier = List<Game>()
+  var made = List<Move>()
+  tab = open_village(game.village)
+  screen.play(tab, ["Mute", "Both"])
+  for _ in 0..60 {
+    if game.winner() is not none or rng.below(6) == 0 {
+      tab.press("ctrl+z")
+      game = earlier.pop() else game
+    } else {
+      // A scribble has many shut gates, and the goose would do little else but honk at them.
+      may_honk = rng.below(3) == 0
+      move = rng.choice(game.moves().filter(it => may_honk or it is not :honk(_)))
+        else panic("waiting is allowed")
+      make_move(tab, game, move, by_key: rng.below(2) == 0)
+      earlier.push(game)
+      made.push(move)
+      game = game.after(move)
+    }
+
+    expect_chase(tab, game)
+  }
+
+  expect made.any(move => move is :step_and_shut(_)) and made.any(move => move is :honk(_))
+}
