@@ -34,3 +34,23 @@ pub fn CornerSet.overlaps(self, other: CornerSet) -> Bool {
 
   (@bits & other.bits) != 0
 }
+
+// A number that falls whenever the set grows, which shows that it can't grow for ever.
+pub spec fn CornerSet.room(self) -> Int {
+  claim result >= 0
+
+  0xffff_ffff - Int(@bits)
+}
+
+pub spec fn CornerSet.is_within(self, other: CornerSet) -> Bool {
+  every corner: Corner {
+    if @has(corner) { other.has(corner) }
+  }
+}
+
+pub proof fn growing_takes_room(before: CornerSet, after: CornerSet) {
+  require before.is_within(after)
+  claim before == after or after.room() < before.room()
+
+  prove (before.bits & after.bits) == before.bits
+}

@@ -50,16 +50,19 @@ spec fn has_settled(village: Village, turns: Int) -> Bool {
 
 pub fn solve(village: Village) -> Solution {
   claim identical(result.village, village)
+  claim terminates
 
   survey = Survey(village)
   var rounds: List<Round> = [List.filled(fed_count, List.filled(corner_count, CornerSet.empty()))]
   loop {
     invariant rounds.size > 0
     invariant every turns in 0..rounds.size { is_round(rounds[turns], village, turns) }
+    decreases room_in_round(rounds[rounds.size - 1])
 
     last = rounds.size - 1
     next = next_round(survey, rounds[last], proof_only(village), proof_only(last))
     if next == rounds[last] { return Solution { village, survey, rounds } }
+    proof a_new_round_takes_room(rounds[last], next, village, last)
     rounds.push(next)
   }
 }

@@ -1,4 +1,4 @@
-// Why the solver may stop at the first round that adds nothing.
+// Why the solver may stop at the first round that adds nothing, and why it comes to one.
 part of solver
 
 proof fn last_round_is_enough(village: Village, last: Int) {
@@ -34,5 +34,63 @@ spec fn corners_no_more(village: Village, turns: Int, limit: Int) -> Bool {
         }
       }
     }
+  }
+}
+
+spec fn room_in_layer(layer: [CornerSet]) -> Int {
+  claim result >= 0
+
+  layer.sum(corners => corners.room())
+}
+
+spec fn room_in_round(round: [List<CornerSet>]) -> Int {
+  claim result >= 0
+
+  round.sum(layer => room_in_layer(layer))
+}
+
+proof fn an_extra_turn_loses_nothing(village: Village, turns: Int) {
+  require turns >= 0
+  claim wins_no_more(village, turns, turns + 1) and corners_no_more(village, turns, turns + 1)
+
+  if turns > 0 { an_extra_turn_loses_nothing(village, turns - 1) }
+  prove wins_no_more(village, turns, turns + 1)
+}
+
+proof fn a_new_layer_takes_room(last: [CornerSet], next: [CornerSet]) {
+  require last.size == next.size and every at in 0..last.size { last[at].is_within(next[at]) }
+  claim room_in_layer(next) <= room_in_layer(last)
+  claim next == last or room_in_layer(next) < room_in_layer(last)
+
+  if last.size > 0 {
+    end = last.size - 1
+    corner_set.growing_takes_room(last[end], next[end])
+    a_new_layer_takes_room(last[..end], next[..end])
+  }
+}
+
+proof fn a_new_round_takes_room(
+  last: [List<CornerSet>],
+  next: [List<CornerSet>],
+  village: Village,
+  turns: Int,
+) {
+  require turns >= 0 and last.size == next.size and last.size <= fed_count
+  require every fed: Fed {
+    if fed < last.size {
+      is_layer(last[fed], village, fed, turns) and is_layer(next[fed], village, fed, turns + 1)
+    }
+  }
+
+  claim room_in_round(next) <= room_in_round(last)
+  claim next == last or room_in_round(next) < room_in_round(last)
+
+  if last.size > 0 {
+    end = last.size - 1
+    an_extra_turn_loses_nothing(village, turns)
+    prove is_layer(last[end], village, u8(end), turns)
+      and is_layer(next[end], village, u8(end), turns + 1)
+    a_new_layer_takes_room(last[end], next[end])
+    a_new_round_takes_room(last[..end], next[..end], village, turns)
   }
 }

@@ -25,6 +25,8 @@ pub spec fn is_trap(game: Game, corner: Corner, turns: Int) -> Bool {
 
 // For each corner, the fewest turns that the goose needs, or none if the corner isn't a trap.
 pub fn shading(game: Game) -> List<Int?> {
+  claim terminates
+  claim never panics
   claim result.size == corner_count
 
   // A corner is shaded only when the goose can force a catch.
