@@ -22,6 +22,9 @@ pub fn foresight(idle_turns: Size) -> Int {
 pub fn choose(game: Game, idle_turns: Size, edit atlas: Atlas) -> Move {
   require game.turn == :baker and game.winner() is none
 
+  // A move that was refused would leave the person waiting for ever.
+  claim game.allows(result)
+
   best = game.moves().min_by(move => {
     next = game.after(move)
     outlook = atlas.outlook(next)

@@ -8,6 +8,9 @@ import ./routes { unreachable }
 pub fn choose(game: Game, edit atlas: Atlas) -> Move {
   require game.turn == :goose and game.winner() is none
 
+  // A move that was refused would leave the person waiting for ever.
+  claim game.allows(result)
+
   best = game.moves().min_by(move => {
     outlook = atlas.outlook(game.after(move))
     (outlook.catch_in else unreachable, outlook.lead)

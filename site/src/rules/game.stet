@@ -166,9 +166,47 @@ pub fn Game.after(self, move: Move) -> Game {
 
 // Every move that's allowed now.
 pub fn Game.moves(self) -> List<Move> {
+  claim every move in result { @allows(move) }
+  claim every to: Corner {
+    if @allows(:step(to)) { result.has(:step(to)) }
+  }
+
+  claim every to: Corner {
+    if @allows(:step_and_shut(to)) { result.has(:step_and_shut(to)) }
+  }
+
+  claim every lane: Lane {
+    if @allows(:honk(lane)) { result.has(:honk(lane)) }
+  }
+
+  claim if @allows(:wait) { result.has(:wait) }
+
+  proof grid.lists_are_complete()
+  candidates(grid.neighbors[@mover()], @village.lanes_with(:shut_gate))
+    .filter(move => @allows(move))
+}
+
+fn candidates(corners: [Corner], gates: [Lane]) -> List<Move> {
+  claim every to in corners { result.has(:step(to)) and result.has(:step_and_shut(to)) }
+  claim every lane in gates { result.has(:honk(lane)) }
+  claim result.has(:wait)
+
   var moves = List<Move>()
-  for to in grid.neighbors[@mover()] { moves.extend([:step(to), :step_and_shut(to)]) }
-  for lane in @village.lanes_with(:shut_gate) { moves.push(:honk(lane)) }
+  for at, to in corners {
+    invariant every done in corners[..at] {
+      moves.has(:step(done)) and moves.has(:step_and_shut(done))
+    }
+
+    moves.extend([:step(to), :step_and_shut(to)])
+  }
+
+  for at, lane in gates {
+    invariant every to in corners { moves.has(:step(to)) and moves.has(:step_and_shut(to)) }
+    invariant every done in gates[..at] { moves.has(:honk(done)) }
+
+    moves.push(:honk(lane))
+  }
+
   moves.push(:wait)
-  moves.filter(move => @allows(move))
+  moves
 }

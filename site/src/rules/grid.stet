@@ -70,6 +70,22 @@ pub const all_lanes: List<Lane> = list_lanes()
 pub const neighbors: List<List<Corner>> =
   all_corners.map(a => all_corners.filter(b => are_neighbors(a, b)))
 
+// Where each slot's lane is in `all_lanes`, which tells the proof where to look.
+const lane_positions: List<Int> =
+  List.filled_by(slot_count, slot => all_lanes.count(lane => lane.slot() < slot))
+
+pub proof fn lists_are_complete() {
+  claim every lane: Lane { all_lanes.has(lane) } by {
+    prove 0 <= lane_positions[lane.slot()] < all_lanes.size
+    prove all_lanes[lane_positions[lane.slot()]] == lane
+  }
+
+  claim neighbors.size == corner_count
+  claim every a: Corner {
+    every b: Corner { neighbors[a].has(b) == are_neighbors(a, b) }
+  }
+}
+
 fn list_corners() -> List<Corner> {
   var corners = List<Corner>()
   for corner in 0..corner_count { corners.push(corner) }

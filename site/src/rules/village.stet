@@ -64,6 +64,9 @@ pub fn Village.is_within_a_step(self, from: Corner, to: Corner) -> Bool {
 }
 
 pub fn Village.lanes_with(self, street: Street) -> List<Lane> {
+  claim every lane: Lane { result.has(lane) == (@street(lane) == street) }
+
+  proof grid.lists_are_complete()
   grid.all_lanes.filter(lane => @street(lane) == street)
 }
 
