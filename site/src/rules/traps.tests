@@ -1,4 +1,5 @@
 import ./samples { hamlet, played, wandered }
+import ./village { Village }
 
 fn shaded(game: Game) -> List<(Int, Int)> {
   turns = shading(game)
@@ -48,6 +49,42 @@ test "the shading agrees with playing the game out" (seed: u32, moves: u8) {
         expect ends_in_a_catch(game.after(move), turns)
           == (traps[to] is some(needed) and needed <= turns)
       }
+    }
+  }
+}
+
+// Every game that can come about in a village, with its shading.
+fn every_position(village: Village) -> Map<Game, List<Int?>> {
+  var found = Map<Game, List<Int?>>(), pending: List<Game> = [Game(village)]
+  while pending.pop() is some(game) {
+    if found.has(game) { continue }
+    found[game] = shading(game)
+    pending.append(game.moves().map(move => game.after(move)))
+  }
+
+  found
+}
+
+// Random games seldom get as far as the last loaf, and three turns don't reach the end of a long
+// trap.
+test "in every position of the hamlet, the shading follows from the shading a move later" {
+  set_time_limit(2m)
+  positions = every_position(hamlet())
+  expect positions.any((game, _) => game.winner() == :baker)
+  for game, traps in positions {
+    if game.winner() is not none { continue }
+    var outcomes = List<Int?>()
+    for move in game.moves().filter(move => move is :step(_) | :wait) {
+      next = game.after(move)
+      later = positions.get(next) else panic("every position was found")
+      outcomes.push(if next.winner() == :goose { 0 } else { later[next.baker] })
+      if game.turn == :baker and move is :step(to) { expect traps[to] == later[to] }
+    }
+
+    catches = outcomes.filter_map(turns => turns)
+    expect traps[game.baker] == match game.turn {
+      :goose => catches.min().map(turns => turns + 1)
+      :baker => if outcomes.has(none) { none } else { catches.max() }
     }
   }
 }
