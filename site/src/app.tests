@@ -173,6 +173,18 @@ test "each ring lies over the corner or the gate that it stands for" {
   }
 }
 
+// The other tests find things by the names of their corners, and not by where they are.
+test "each piece, trap and landmark is drawn at the corner that it's named for" {
+  tab = open_hamlet()
+  for (role, place) in [("baker", "280px 378px"), ("goose", "692px 372px")] {
+    expect (tab.attribute(css("[data-role={role}]"), "style") else "").contains(place)
+  }
+
+  expect tab.attribute(css("[data-trap=C2]"), "transform") == "translate(280 378)"
+  expect tab.attribute(css("[data-site=C2]"), "transform") == "translate(280 326)"
+  expect tab.attribute(css("[data-site=C5]"), "transform") == "translate(692 320)"
+}
+
 test "the house that he calls at is the one that's fed, and it takes only one loaf" {
   tab = open_hamlet()
   play(tab, ["Both", "Step northeast", "Wait", "Step southwest", "Wait", "Step northeast"])
