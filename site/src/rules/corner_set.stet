@@ -51,6 +51,4 @@ pub spec fn CornerSet.is_within(self, other: CornerSet) -> Bool {
 pub proof fn growing_takes_room(before: CornerSet, after: CornerSet) {
   require before.is_within(after)
   claim before == after or after.room() < before.room()
-
-  prove (before.bits & after.bits) == before.bits
 }

@@ -192,20 +192,9 @@ fn candidates(corners: [Corner], gates: [Lane]) -> List<Move> {
   claim result.has(:wait)
 
   var moves = List<Move>()
-  for at, to in corners {
-    invariant every done in corners[..at] {
-      moves.has(:step(done)) and moves.has(:step_and_shut(done))
-    }
+  for to in corners { moves.extend([:step(to), :step_and_shut(to)]) }
 
-    moves.extend([:step(to), :step_and_shut(to)])
-  }
-
-  for at, lane in gates {
-    invariant every to in corners { moves.has(:step(to)) and moves.has(:step_and_shut(to)) }
-    invariant every done in gates[..at] { moves.has(:honk(done)) }
-
-    moves.push(:honk(lane))
-  }
+  for lane in gates { moves.push(:honk(lane)) }
 
   moves.push(:wait)
   moves

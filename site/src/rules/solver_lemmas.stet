@@ -54,7 +54,6 @@ proof fn an_extra_turn_loses_nothing(village: Village, turns: Int) {
   claim wins_no_more(village, turns, turns + 1) and corners_no_more(village, turns, turns + 1)
 
   if turns > 0 { an_extra_turn_loses_nothing(village, turns - 1) }
-  prove wins_no_more(village, turns, turns + 1)
 }
 
 proof fn a_new_layer_takes_room(last: [CornerSet], next: [CornerSet]) {
@@ -88,8 +87,6 @@ proof fn a_new_round_takes_room(
   if last.size > 0 {
     end = last.size - 1
     an_extra_turn_loses_nothing(village, turns)
-    prove is_layer(last[end], village, u8(end), turns)
-      and is_layer(next[end], village, u8(end), turns + 1)
     a_new_layer_takes_room(last[end], next[end])
     a_new_round_takes_room(last[..end], next[..end], village, turns)
   }
