@@ -1,7 +1,7 @@
 import test_tabs { BrowserTab, css, open_tab, wait }
 import ../map/layout { position }
 import ../rules/game { Game }
-import ../rules/samples { hamlet, played }
+import ../rules/samples { hamlet, lane, played }
 import ../screen { expect_map, open_hamlet, pieces, play, point_at, shaded }
 
 with test_tabs
@@ -84,6 +84,32 @@ test "the drawing shows the village, and not the gates, loaves or traps of a cha
   expect_map(tab, Game(hamlet()))
   tab.click("Chase")
   expect_map(tab, in_progress)
+}
+
+test "a gate that was shut in the chase isn't left shut by an edit, however the edit is made" {
+  tab = open_hamlet()
+  play(tab, ["Both", "Step east and shut the gate", "Draw a village"])
+  var village = hamlet()
+  match each("key", "stroke", "move") {
+    "key" => {
+      tab.press_in("Grass A1-A2", "enter")
+      village.set_street(lane(0, 1), :paved)
+    }
+    "stroke" => {
+      point_at(tab, 0)
+      tab.pointer_down()
+      point_at(tab, 1)
+      tab.pointer_up()
+      village.set_street(lane(0, 1), :paved)
+    }
+    else => {
+      play(tab, ["Move", "Pick up the red house", "Put it at C4"])
+      village.move_landmark(0, 16)
+    }
+  }
+
+  tab.click("Chase")
+  expect_map(tab, Game(village))
 }
 
 test "an edit drops the old par" {

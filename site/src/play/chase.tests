@@ -3,7 +3,7 @@
 import random
 import test_tabs { BrowserTab, css }
 import ../rules/grid { Corner }
-import ../rules/samples { scribble }
+import ../rules/samples { hamlet, scribble }
 import ../rules/traps { leaves_baker_trapped, shading }
 import ../screen { expect_map, expect_only, open_village }
 
@@ -88,4 +88,16 @@ test "through a random bout with undos, the page agrees with a plain list of gam
   }
 
   expect made.any(move => move is :step_and_shut(_)) and made.any(move => move is :honk(_))
+}
+
+test "starting over, changing sides or reloading puts back the gates and the loaves" {
+  tab = open_village(hamlet())
+  screen.play(tab, ["Mute", "Both", "Step east and shut the gate", "Wait", "Step northwest"])
+  expect tab.count(css(".board .shut")) == 1 and tab.count(css(".fed")) == 1
+  match each("Start over", "Baker", "reload") {
+    "reload" => tab.reload()
+    control => tab.click(control)
+  }
+
+  expect_chase(tab, Game(hamlet()))
 }
