@@ -7,7 +7,7 @@ import ./rules/grid { Corner }
 import ./rules/postcode
 import ./rules/samples
 import ./rules/traps { shading }
-import ./rules/village { Village, house_count }
+import ./rules/village { Village, house_count, pond }
 
 pub fn open_village(village: Village) -> BrowserTab {
   open_tab("/?village={postcode.encode(village)}")
@@ -68,6 +68,7 @@ pub fn expect_map(tab: BrowserTab, game: Game) {
   })
 
   expect_only(tab, ".board .house", houses)
+  expect_only(tab, ".pond", ["[data-site={grid.name(village.sites[pond])}] .pond"])
   expect_only(tab, "[data-site]", village.sites.map(site => "[data-site={grid.name(site)}]"))
 }
 

@@ -76,6 +76,7 @@ view Bakery() {
 
 view Pond() {
   <path
+    class="pond"
     d="M-31-28c0-22 36-24 52-15c18 10 6 26-6 36c-10 8-22 8-31-1q-15-8-15-20z"
     fill="#7cc2dc"
     stroke="#e9e2b8"

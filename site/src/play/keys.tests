@@ -1,5 +1,6 @@
 import test_tabs { css, wait }
-import ../screen { open_hamlet, pieces }
+import ../rules/samples { hamlet, lane, played }
+import ../screen { expect_map, open_hamlet, open_village, pieces }
 
 with test_tabs
 
@@ -14,6 +15,15 @@ test "the keys step, shut, honk and undo" {
   expect pieces(tab) == "D3 C4" and tab.attribute(css(".basket"), "aria-label") == "3 loaves left"
   tab.press("ctrl+z")
   expect pieces(tab) == "D3 C5"
+}
+
+test "the honk key opens the shut gate that's nearest the goose" {
+  var village = hamlet()
+  for gate in [lane(0, 6), lane(15, 16), lane(30, 31)] { village.set_street(gate, :shut_gate) }
+  tab = open_village(village)
+  tab.click("Both")
+  for letter in ["s", "h"] { tab.press(letter) }
+  expect_map(tab, played(village, [:wait, :honk(lane(15, 16))]))
 }
 
 test "no key goes through a shut gate, or over the grass" {
