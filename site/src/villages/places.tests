@@ -1,5 +1,8 @@
 import test_tabs { css, open_tab, wait }
-import ../screen { open_hamlet, pieces, shaded }
+import ../rules/game { Game }
+import ../rules/grid { Corner }
+import ../rules/samples { hamlet, town }
+import ../screen { expect_map, open_hamlet, pieces, play, shaded }
 
 with test_tabs
 
@@ -29,4 +32,41 @@ test "a damaged link says so, and still gives a game" {
   tab = open_tab("/?village=nonsense")
   expect tab.is_visible("That link's map is damaged, so here is another village.")
   expect pieces(tab) == "B2 A4"
+}
+
+fn paved(take village: Village, path: [Corner]) -> Village {
+  samples.pave(edit village, path)
+  village
+}
+
+// What someone finds under "Last drawing" on their next visit.
+fn expect_last_drawing(village: Village) {
+  later = open_tab("/")
+  play(later, ["Draw a village", "Last drawing"])
+  expect_map(later, Game(village))
+}
+
+test "a drawing that's cleared after a reload is kept again once that's undone" {
+  tab = open_hamlet()
+  play(tab, ["Draw a village", "Grass A1-A2"])
+  tab.reload()
+  play(tab, ["Draw a village", "Clear streets", "Undo"])
+  expect_last_drawing(paved(hamlet(), [0, 1]))
+}
+
+test "undoing a stray mark on another village brings back the last drawing" {
+  tab = open_hamlet()
+  play(tab, ["Draw a village", "Grass A1-A2"])
+  tab.visit("/")
+  play(tab, ["Draw a village", "Grass E2-E3", "Undo"])
+  expect_last_drawing(paved(hamlet(), [0, 1]))
+}
+
+test "undo leaves alone a drawing that another tab has saved since" {
+  (tab, other) = (open_hamlet(), open_tab("/"))
+  play(tab, ["Draw a village", "Grass A1-A2", "Grass A2-A3"])
+  play(other, ["Draw a village", "Grass E2-E3"])
+  other.close()
+  tab.click("Undo")
+  expect_last_drawing(paved(town(), [27, 28]))
 }
