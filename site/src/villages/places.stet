@@ -17,11 +17,12 @@ const paint_pause = 50ms
 
 pub live name = postcode.place_name(chase.village)
 
-// Only what someone drew is saved, so a generated village never takes a drawing's place.
-data Version { village: Village, is_drawn: Bool }
+// Only what someone drew is saved, so a generated village never takes a drawing's place. A drawn
+// version remembers the saved text that it replaced, and any other has none.
+data Version { village: Village, replaced: Text? }
 
 var history = History<Version>.new()
-var is_drawn = false
+var replaced: Text? = none
 live drawing = storage.slot<Text>("drawing", "")
 
 pub live can_undo = @history.can_undo()
@@ -30,29 +31,43 @@ pub live can_redo = @history.can_redo()
 pub live has_other_drawing =
   postcode.decode(@drawing.value) is some(saved) and saved != chase.village
 
-fn current() -> Version { Version { village: chase.village, is_drawn: @is_drawn } }
+fn current() -> Version { Version { village: chase.village, replaced: @replaced } }
 
 fn show(version: Version) {
-  @is_drawn = version.is_drawn
+  @replaced = version.replaced
   chase.start_in(version.village)
-  if version.is_drawn { @drawing.set(postcode.encode(version.village)) }
+}
+
+fn save_and_show(village: Village) {
+  code = postcode.encode(village)
+  show(Version { village, replaced: @drawing.change(it => replace(edit it, code)) })
+}
+
+// Gives back the drawing that the one on show replaced, unless another tab has saved one since.
+fn take_back_save() {
+  earlier = @replaced else return
+  code = postcode.encode(chase.village)
+  @drawing.change(it => if it == code { it = earlier })
 }
 
 // Shows an edited village. If nothing has changed, the chase carries on.
 pub fn revise(village: Village, joins_last_step: Bool = false) {
   if village == chase.village { return }
-  if not joins_last_step { @history.record(current()) }
-  show(Version { village, is_drawn: true })
+  if joins_last_step { take_back_save() } else { @history.record(current()) }
+  save_and_show(village)
 }
 
 pub fn go_back() {
   var version = current()
-  if @history.undo(edit version) { show(version) }
+  if not @history.undo(edit version) { return }
+  take_back_save()
+  show(version)
 }
 
 pub fn go_forward() {
   var version = current()
-  if @history.redo(edit version) { show(version) }
+  if not @history.redo(edit version) { return }
+  if version.replaced is none { show(version) } else { save_and_show(version.village) }
 }
 
 pub fn reopen_drawing() { revise(postcode.decode(@drawing.value) else return) }
@@ -78,7 +93,7 @@ pub action find_new_village() {
   await sleep(paint_pause)
   seed = u32(Random.below(u32.max_value()))
   @history.record(current())
-  show(Version { village: generator.generate(seed), is_drawn: false })
+  show(Version { village: generator.generate(seed), replaced: none })
 }
 
 pub action copy_link() {

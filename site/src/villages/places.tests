@@ -2,7 +2,7 @@ import test_tabs { css, open_tab, wait }
 import ../rules/game { Game }
 import ../rules/grid { Corner }
 import ../rules/samples { hamlet, town }
-import ../screen { expect_map, open_hamlet, pieces, play, shaded }
+import ../screen { expect_map, open_hamlet, pieces, play, point_at, shaded }
 
 with test_tabs
 
@@ -69,4 +69,16 @@ test "undo leaves alone a drawing that another tab has saved since" {
   other.close()
   tab.click("Undo")
   expect_last_drawing(paved(town(), [27, 28]))
+}
+
+test "undoing a stroke of several streets brings back the drawing from before all of them" {
+  tab = open_hamlet()
+  play(tab, ["Draw a village", "Grass A1-A2"])
+  point_at(tab, 2)
+  tab.pointer_down()
+  for corner in 3..=5 { point_at(tab, corner) }
+  tab.pointer_up()
+  expect tab.is_visible("Street A3-A4") and tab.is_visible("Street A5-A6")
+  tab.click("Undo")
+  expect_last_drawing(paved(hamlet(), [0, 1]))
 }
