@@ -113,6 +113,16 @@ test "the shading and the warnings follow the gates" {
   expect tab.count(css(".board .shut")) == 0
 }
 
+test "waiting is marked in red when the baker has to run" {
+  tab = open_hamlet()
+  play(tab, ["Both", "Step east and shut the gate", "Step west"])
+
+  // The goose is a step away, but his corner isn't shaded, since he can still get to the loop.
+  expect pieces(tab) == "C3 C4" and tab.count(css("[data-trap=C3]")) == 0
+  expect tab.attribute("Wait", "aria-description") == "This leaves the baker trapped."
+  expect tab.texts(css(".buttons .risky")) == ["Wait"]
+}
+
 test "none of the goose's moves is marked in red, even one that traps the baker" {
   tab = open_hamlet()
   play(tab, ["Both", "Step east", "Step west"])
