@@ -51,6 +51,13 @@ fn expect_chase(tab: BrowserTab, game: Game) {
 
   expect_only(tab, ".move", rings)
 
+  // Whatever kind of control a move has, it warns of a trap just when there is one.
+  risky = game.moves().filter(move => leaves_baker_trapped(game, move))
+  warned = game.moves()
+    .filter(move => tab.attribute(control_for(game, move), "aria-description") is not none)
+  expect warned == risky
+  expect tab.count(css(".risky")) == risky.size
+
   verdict = match (game.winner(), shading(game)[game.baker]) {
     (some(winner), _) => "The {winner.name} wins"
     (none, some(turns)) => "can catch him in {turns} turn"
