@@ -26,7 +26,7 @@ It's written in Stet, whose pages are experimental. It has been tried only in Ch
 | They take turns, from the bakery and the pond. | A game starts in the village that it was given, with the baker at the bakery and to move, five loaves, and the goose at the pond. Claims say just when a step, a shut, a honk and a wait are allowed, and the list of moves has all of those and no others. | That there's a ring or a button for each listed move, and that a person can't move for the computer. |
 | The baker must deliver five loaves, and the goose only has to catch him. | The goose has won just when they share a corner, and the baker just when every house is fed. They can't both win, nobody loses by their own move, and no move is allowed afterward. | What the page says of the ending. |
 | Undo takes back a person's last move, and the computer's reply. | A bout's history is always a run of allowed moves from a new game. Undo puts back the whole game as it stood before that move, with its gates and loaves. Neither playing nor undoing changes the village that the bout began in. | Which roles a person plays, and that starting over, changing sides and editing all begin from that village. |
-| A move into a trap is marked in red. | A move of the baker's is picked out just when the goose could then force a catch, with the gates as he leaves them. None of the goose's is. | That those rings are the ones that are marked. The Wait button never is. |
+| A move into a trap is marked in red. | A move of the baker's is picked out just when the goose could then force a catch, with the gates as he leaves them. None of the goose's is. | That those are the ones whose ring, or Wait button, is marked. |
 
 The proofs stop at the page's vars and views. Page tests cover those by reading the whole map back, and comparing it with the proved rules: its shading, streets, gates, houses, pond and pieces. They do that in villages that fill the grid, after each kind of edit, in the middle of a stroke, and at each step of random runs of edits and of moves, whose seeds are fixed.
 

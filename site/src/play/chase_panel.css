@@ -42,6 +42,12 @@ h2 { font-size: 1.15rem; }
   color: #fff;
 }
 
+/* This matches the ring of a step into a trap. */
+.risky {
+  border: 1px dashed;
+  color: light-dark(#b32217, #ff9d92);
+}
+
 dl {
   display: flex;
   justify-content: space-between;

@@ -1,7 +1,7 @@
 // What stands beside the map during a chase.
 import icons { Icon }
 import ../map/figures { Loaf, Portrait }
-import ../rules/traps { shading }
+import ../rules/traps { leaves_baker_trapped, shading }
 import ../rules/village { house_count }
 import ./bout { Bout, Side }
 import ./chase
@@ -29,9 +29,7 @@ pub view ChasePanel() {
     <Tally bout={chase.bout}/>
   </div>
   <div class="buttons">
-    <button disabled={not chase.bout.awaits_person()} on.click={chase.attempt(:wait)}>
-      <Icon name={icons.hourglass}/>"Wait"
-    </button>
+    <WaitButton bout={chase.bout}/>
     <button disabled={not chase.bout.awaits_person()} on.click={chase.ask_for_hint()}>
       <Icon name={icons.lightbulb}/>"Hint"
     </button>
@@ -42,6 +40,19 @@ pub view ChasePanel() {
       <Icon name={icons.rotate_ccw}/>"Start over"
     </button>
   </div>
+}
+
+view WaitButton(bout: Bout) {
+  live is_risky = bout.awaits_person() and leaves_baker_trapped(bout.game, :wait)
+
+  <button
+    disabled={not bout.awaits_person()}
+    class.risky={@is_risky}
+    aria-description={if @is_risky { commentary.caution }}
+    on.click={chase.attempt(:wait)}
+  >
+    <Icon name={icons.hourglass}/>"Wait"
+  </button>
 }
 
 view Status(bout: Bout) {

@@ -8,6 +8,9 @@ const landmark_names = [
   "red house", "blue house", "yellow house", "pink house", "green house", "bakery", "pond",
 ]
 
+// What a screen reader says of a move that's marked in red.
+pub const caution = "This leaves the baker trapped."
+
 pub fn landmark_name(landmark: Landmark) -> Str { landmark_names[landmark] }
 
 pub fn headline(bout: Bout) -> Str {

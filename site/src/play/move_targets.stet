@@ -21,7 +21,7 @@ pub view MoveTargets() {
       class.hinted={chase.hint?.move == move}
       class.risky={is_risky}
       aria-label={commentary.label(game, move)}
-      aria-description={if is_risky { some("This leaves the baker trapped.") } else { none }}
+      aria-description={if is_risky { commentary.caution }}
       on.click={chase.attempt(move)}
     >
       if move is :step_and_shut(_) { <span>"Shut"</span> }
