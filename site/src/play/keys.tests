@@ -50,3 +50,11 @@ test "the keys don't play while the rules or the drawing tools are open" {
   tab.click(close)
   expect pieces(tab) == "C2 C5"
 }
+
+test "a key that the baker holds down doesn't take the goose's turn too" {
+  tab = open_hamlet()
+  tab.click("Both")
+  tab.key_down("a")
+  tab.key_repeat("a")
+  expect pieces(tab) == "C1 C5" and tab.is_visible("Your move, goose")
+}
