@@ -1,6 +1,6 @@
 import test_tabs { css, wait }
 import ../rules/samples { hamlet, lane, played }
-import ../screen { expect_map, open_hamlet, open_village, pieces }
+import ../screen { expect_map, open_hamlet, open_village, pieces, play }
 
 with test_tabs
 
@@ -57,4 +57,26 @@ test "a key that the baker holds down doesn't take the goose's turn too" {
   tab.key_down("a")
   tab.key_repeat("a")
   expect pieces(tab) == "C1 C5" and tab.is_visible("Your move, goose")
+}
+
+test "holding any key but Undo's does no more than pressing it once, whoever is playing" {
+  set_time_limit(2m)
+
+  // Every lane has a street, and both start in the middle, so that each key has somewhere to go.
+  var village = hamlet()
+  for street in village.lanes_with(:grass) { village.set_street(street, :paved) }
+  for gate in [lane(0, 1), lane(30, 31)] { village.set_street(gate, :shut_gate) }
+  tab = open_village(village)
+  play(tab, ["Mute", each("Baker", "Goose", "Both")])
+  for command in commands.filter(command => command.id != :undo) {
+    chord = command.keys.split('+').list()
+    for part in chord { tab.key_down(part) }
+    wait(1s)
+    after_one_press = tab.screen()
+    tab.key_repeat(chord[chord.size - 1])
+    wait(1s)
+    expect tab.screen() == after_one_press
+    for part in reverse chord { tab.key_up(part) }
+    if tab.is_enabled("Start over") { play(tab, ["Start over"]) }
+  }
 }
