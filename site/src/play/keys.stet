@@ -31,7 +31,10 @@ fn step_commands(way: Direction) -> List<Command<Action>> {
   ]
 }
 
-pub fn run(chosen: Action) {
+pub fn run(chosen: Action, is_repeat: Bool) {
+  // By the time that a held key repeats, it's another turn, and perhaps another player's.
+  if is_repeat and chosen != :undo { return }
+
   from = chase.bout.game.mover()
   match chosen {
     :step(way) => chase.attempt(:step(grid.neighbor(from, way) else return))

@@ -80,3 +80,12 @@ test "holding any key but Undo's does no more than pressing it once, whoever is 
     if tab.is_enabled("Start over") { play(tab, ["Start over"]) }
   }
 }
+
+test "holding Undo's keys goes on taking moves back" {
+  tab = open_hamlet()
+  play(tab, ["Mute", "Both", "Step west", "Step west"])
+  for part in ["ctrl", "z"] { tab.key_down(part) }
+  expect pieces(tab) == "C1 C5"
+  tab.key_repeat("z")
+  expect pieces(tab) == "C2 C5"
+}
