@@ -20,3 +20,9 @@ test "the warning names all that's cut off" {
   broken = Tool.erase.applied(hamlet(), [lane(6, 13), lane(16, 17)])
   expect warning(broken) == "Cut off from the bakery: pink house, green house, pond."
 }
+
+test "the warning names a house that's behind a shut gate" {
+  var village = hamlet()
+  village.set_street(lane(0, 6), :shut_gate)
+  expect warning(village) == "Behind a gate that only the goose can open: green house."
+}
