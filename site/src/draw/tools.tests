@@ -1,5 +1,7 @@
 import ../map/layout { position }
-import ../rules/samples { hamlet, lane }
+import ../rules/grid { Corner }
+import ../rules/samples { hamlet, lane, scribble }
+import ../rules/village { house_count }
 
 test "a stroke along a lane touches that lane alone" {
   for street in grid.all_lanes {
@@ -25,4 +27,17 @@ test "the warning names a house that's behind a shut gate" {
   var village = hamlet()
   village.set_street(lane(0, 6), :shut_gate)
   expect warning(village) == "Behind a gate that only the goose can open: green house."
+}
+
+test "a house is named in the warning just when the baker can't walk to it" (seed: u32) {
+  village = scribble(seed)
+  var reached: List<Corner> = [village.sites[bakery]]
+  for _ in 0..grid.corner_count {
+    reached = grid.all_corners.filter(to => reached.any(from => village.is_within_a_step(from, to)))
+  }
+
+  words = warning(village) else ""
+  for house in 0..house_count {
+    expect words.contains(landmark_name(house)) == not reached.has(village.sites[house])
+  }
 }
