@@ -42,7 +42,7 @@ Any move that the computer picks is proved to be allowed. How well it plays is o
 - The fifth loaf wins at once, and the solver knows it. A dead end with the last house in it isn't a trap.
 - There's no clock. A person who sits the goose on a doorstep can stall the game. The computer's goose always chases.
 - The computer's baker looks less far ahead the longer he goes without a delivery. A perfect one would just circle a loop.
-- Editing the village or changing sides starts the chase over. A village with something cut off gets a warning, and can still be played.
+- Editing the village or changing sides starts the chase over. A village with something cut off, or a house behind a shut gate, gets a warning, and can still be played.
 
 ## The code
 

@@ -3,7 +3,7 @@ import ../computer/routes { distances, unreachable }
 import ../map/layout { Point, middle }
 import ../play/commentary { landmark_name }
 import ../rules/grid { Lane }
-import ../rules/village { Street, Village, bakery, landmark_count }
+import ../rules/village { Street, Village, bakery, landmark_count, pond }
 
 // This is under half the gap between a lane and the middle of the next, so a stroke may wobble.
 const brush_radius = 30.0
@@ -59,13 +59,28 @@ pub fn lanes_brushed(from: Point, to: Point) -> List<Lane> {
   grid.all_lanes.filter(lane => dabs.any(dab => dab.distance_to(middle(lane)) < brush_radius))
 }
 
-// Says so if the chase can't be finished, because something has no street to the bakery.
+// Says so if something has no street to the bakery, or the baker needs a honk to get to a house.
 pub fn warning(village: Village) -> Text? {
-  steps = distances(village, village.sites[bakery], 0)
-  var cut_off = List<Text>()
+  by_street = distances(village, village.sites[bakery], 0)
+  on_foot = distances(village, village.sites[bakery], unreachable)
+  var cut_off = List<Text>(), shut_off = List<Text>()
   for landmark in 0..landmark_count {
-    if steps[village.sites[landmark]] == unreachable { cut_off.push(landmark_name(landmark)) }
+    site = village.sites[landmark]
+    if by_street[site] == unreachable {
+      cut_off.push(landmark_name(landmark))
+    } else if on_foot[site] == unreachable and landmark != pond {
+      shut_off.push(landmark_name(landmark))
+    }
   }
 
-  if cut_off.is_empty() { none } else { "Cut off from the bakery: {cut_off.join(", ")}." }
+  var sentences = List<Text>()
+  if not cut_off.is_empty() {
+    sentences.push("Cut off from the bakery: {cut_off.join(", ")}.")
+  }
+
+  if not shut_off.is_empty() {
+    sentences.push("Behind a gate that only the goose can open: {shut_off.join(", ")}.")
+  }
+
+  if sentences.is_empty() { none } else { sentences.join(" ") }
 }

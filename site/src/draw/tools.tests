@@ -29,6 +29,12 @@ test "the warning names a house that's behind a shut gate" {
   expect warning(village) == "Behind a gate that only the goose can open: green house."
 }
 
+test "a shut gate in front of the pond gets no warning, since the goose can honk" {
+  var village = hamlet()
+  village.set_street(lane(16, 17), :shut_gate)
+  expect warning(village) is none
+}
+
 test "a house is named in the warning just when the baker can't walk to it" (seed: u32) {
   village = scribble(seed)
   var reached: List<Corner> = [village.sites[bakery]]
