@@ -35,7 +35,9 @@ fn switch_to(chosen: Mode) {
 
 fn press(event: KeyEvent) {
   match @mode {
-    :chase => if @listener.press(event, keys.commands) is some(chosen) { keys.run(chosen, is_repeat: event.repeat) }
+    :chase => if @listener.press(event, keys.commands) is some(chosen) {
+      keys.run(chosen, is_repeat: event.repeat)
+    }
     :draw => if @listener.press(event, easel.commands) is some(chosen) { easel.run(chosen) }
   }
 }
