@@ -69,6 +69,13 @@ test "a hint goes once a move is made, and owns up when there's no win" {
   expect tab.is_visible("No win found from here. Wait, or undo.")
 }
 
+test "a hint doesn't say to undo before the first move" {
+  tab = open_hamlet()
+  tab.click("Hint")
+  expect tab.is_disabled("Undo")
+  expect tab.texts(css(".latest")) == ["No win found from here. Step east and shut the gate."]
+}
+
 test "a baker who dawdles is warned, and then caught" {
   tab = open_tab("/")
   play(tab, ["Step southwest", "Step southwest", "Wait", "Wait"])
