@@ -76,6 +76,21 @@ test "a hint doesn't say to undo before the first move" {
   expect tab.texts(css(".latest")) == ["No win found from here. Step east and shut the gate."]
 }
 
+test "whatever a hint suggests can be done, whoever is playing" {
+  set_time_limit(2m)
+  tab = open_hamlet()
+  play(tab, ["Mute", each("Baker", "Goose", "Both")])
+  for _ in 0..8 {
+    if tab.is_disabled("Hint") { break }
+    tab.click("Hint")
+    words = tab.texts(css(".latest")).join("")
+    advice = words.replace("Hint: ", "").replace("No win found from here. ", "").replace(".", "")
+    controls = advice.replace("undo", "Undo").split_text(", or ").list()
+    expect controls.filter(control => not tab.is_enabled(control)) == []
+    play(tab, controls[..1])
+  }
+}
+
 test "a baker who dawdles is warned, and then caught" {
   tab = open_tab("/")
   play(tab, ["Step southwest", "Step southwest", "Wait", "Wait"])
