@@ -63,7 +63,7 @@ view Status(bout: Bout) {
     <h2>{commentary.headline(bout)}</h2>
     <p class="latest">
       if chase.hint is some(hint) {
-        {hint.words()}
+        {hint.words(can_undo: bout.can_undo())}
       } else if bout.turns.last() is some(turn) {
         {commentary.report(turn)}
       } else if bout.side == :goose {

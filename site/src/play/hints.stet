@@ -35,7 +35,8 @@ fn plan_from(start: Game, edit atlas: Atlas) -> Map<Game, Move> {
   plan
 }
 
-pub fn Hint.words(self) -> Text {
+pub fn Hint.words(self, can_undo: Bool) -> Text {
   advice = commentary.label(@game, @move)
-  if @is_last_resort { "No win found from here. {advice}, or undo." } else { "Hint: {advice}." }
+  if not @is_last_resort { return "Hint: {advice}." }
+  "No win found from here. {advice}{if can_undo { ", or undo" } else { "" }}."
 }
