@@ -82,3 +82,14 @@ test "undoing a stroke of several streets brings back the drawing from before al
   tab.click("Undo")
   expect_last_drawing(paved(hamlet(), [0, 1]))
 }
+
+test "going back within the page doesn't leave an old map in the address" {
+  tab = open_hamlet()
+  tab.visit("{tab.address()}#map")
+  play(tab, ["Draw a village", "Grass A1-A2"])
+  tab.back()
+  wait(1s)
+  expect_map(tab, Game(paved(hamlet(), [0, 1])))
+  tab.reload()
+  expect_map(tab, Game(paved(hamlet(), [0, 1])))
+}
