@@ -1,11 +1,13 @@
-// "The browser keeps your last drawing", through every way of changing the village, in two tabs.
+// "The browser keeps your last drawing" and "the address holds the whole map", through every way of
+// changing the village.
 import json
 import random { Rng }
 import test_tabs { BrowserTab, css, wait }
+import ../rules/game { Game }
 import ../rules/grid
 import ../rules/postcode
 import ../rules/samples { hamlet }
-import ../screen { open_village, play }
+import ../screen { expect_map, open_village, play }
 
 with test_tabs
 
@@ -35,7 +37,10 @@ fn perform(tab: BrowserTab, deed: Deed, edit rng: Rng) {
   wait(500ms)
 }
 
-fn shown(tab: BrowserTab) -> Text { tab.address().cut('=').1 else panic("it names a village") }
+fn shown(tab: BrowserTab) -> Text {
+  (address, _) = tab.address().cut('#')
+  address.cut('=').1 else panic("it names a village")
+}
 
 fn kept(tab: BrowserTab) -> Text {
   json.decode<Text>(tab.stored(:local, "drawing") else return "")
@@ -77,5 +82,36 @@ test "only drawing replaces the kept drawing, and undoing that gives back what i
     }
 
     expect (deed, kept(tab)) == (deed, expected)
+  }
+}
+
+test "the address comes to hold the map that's on show, whichever of the two has changed" {
+  set_time_limit(2m)
+  var rng = random.new(u32(each(0..2)))
+  tab = open_village(hamlet())
+  var (entries_behind, entries_ahead) = (0, 0)
+  for step in 0..30 {
+    match rng.below(5) {
+      0 => {
+        tab.visit("/?village={shown(tab)}#{step}")
+        (entries_behind, entries_ahead) = (entries_behind + 1, 0)
+      }
+      1 if entries_behind > 0 => {
+        tab.back()
+        (entries_behind, entries_ahead) = (entries_behind - 1, entries_ahead + 1)
+      }
+      2 if entries_ahead > 0 => {
+        tab.forward()
+        (entries_behind, entries_ahead) = (entries_behind + 1, entries_ahead - 1)
+      }
+      else => {
+        deed = deeds[rng.below(deeds.size)]
+        perform(tab, deed, edit rng)
+        if deed == :follow_link { entries_ahead = 0 }
+      }
+    }
+
+    wait(500ms)
+    expect_map(tab, Game(postcode.decode(shown(tab)) else panic("it's a whole village")))
   }
 }
