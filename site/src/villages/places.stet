@@ -72,8 +72,9 @@ pub fn go_forward() {
 
 pub fn reopen_drawing() { revise(postcode.decode(@drawing.value) else return) }
 
+// Back and Forward can change the address without loading the page, so this follows that too.
 task keep_address {
-  restart on chase.village
+  restart on chase.village, router.url
 
   await sleep(address_pause)
   if chase.village != chase.linked_village() {
