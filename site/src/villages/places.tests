@@ -83,6 +83,13 @@ test "undoing a stroke of several streets brings back the drawing from before al
   expect_last_drawing(paved(hamlet(), [0, 1]))
 }
 
+test "a new village doesn't take the drawing's place when it's undone and redone" {
+  set_time_limit(2m)
+  tab = open_hamlet()
+  play(tab, ["Draw a village", "Grass A1-A2", "New village", "Undo", "Redo"])
+  expect_last_drawing(paved(hamlet(), [0, 1]))
+}
+
 test "going back within the page doesn't leave an old map in the address" {
   tab = open_hamlet()
   tab.visit("{tab.address()}#map")
