@@ -12,7 +12,7 @@ It's written in Stet, whose pages are experimental. It has been tried only in Ch
 
 - Play the baker or the goose against the computer, or both with a friend. Press a ring to step. Press a gate to go through and shut it, or to honk it open. "How to play" lists the keys.
 - The number on a shaded corner is how many turns the goose would need to catch him there.
-- **New village** makes up a map on which the computer's goose can be beaten. That can hold the page up for a second or more. Par is the shortest round that a limited search found, so you may beat it.
+- **New village** makes up a map on which the computer's goose can be beaten. That can hold the page up for a second or more. Par is the shortest round that a limited search found, so you may beat it. In a drawing with dozens of gates, par or a hint can take two seconds.
 - **Draw a village** lets you lay streets, hang gates and move the houses, while the traps follow. The address holds the whole map, so a link shares it. The browser keeps your last drawing, but not a game in progress. Any edit replaces that drawing, and undoing the edit brings it back, unless another tab has saved one since.
 
 ## The rules that it keeps
@@ -32,16 +32,17 @@ The proofs stop at the page's vars and views. Page tests cover those by reading 
 
 "Force a catch" is defined in [pursuit.stet](site/src/rules/pursuit.stet), and the proofs take that definition as given. Two tests check it against the game's own moves. One plays random games out three turns deep. The other visits every position of a nine-corner village, and sees that its shading follows from the shading a move later.
 
-Any move that the computer picks is proved to be allowed. How well it plays is only tested, as are hints, par, the generator and links. `Game.after` checks at run time that the move that it looks ahead to is allowed. Nothing checks how the sounds sound, the colors that the style sheets give, or how long the solver may take.
+Any move that the computer picks is proved to be allowed. How well it plays is only tested, as are hints, par, the generator, links, the saved drawing and the warning that something is cut off. `Game.after` checks at run time that the move that it looks ahead to is allowed. Nothing checks how the sounds sound, the colors that the style sheets give, or how long the solver may take.
 
 ## Where the brief was silent
 
 - The baker moves first. Either player may wait, since a baker who has shut himself in has no step. He can't open a gate, or walk into the goose.
 - A honk opens any one gate, however far away.
 - A corner is judged as if the baker had just stepped onto it. On his own turn, the corner that he's on is shaded only if no step saves him.
+- "With the gates as they stand" means that nobody shuts a gate or honks from then on. So a gate may save him from a shaded corner, and a honk may trap him on a clear one.
 - The fifth loaf wins at once, and the solver knows it. A dead end with the last house in it isn't a trap.
-- There's no clock. A person who sits the goose on a doorstep can stall the game. The computer's goose always chases.
-- The computer's baker looks less far ahead the longer he goes without a delivery. A perfect one would just circle a loop.
+- There's no clock. A person who sits the goose on a doorstep, or beside the only way to one, can stall the game. The computer's goose always chases.
+- The computer's baker looks less far ahead the longer he goes without a delivery. A perfect one would just circle a loop. The goose's hints only chase him, so in some villages following them never ends the game.
 - Editing the village or changing sides starts the chase over. A village with something cut off, or a house behind a shut gate, gets a warning, and can still be played.
 
 ## The code
