@@ -90,6 +90,25 @@ test "a new village doesn't take the drawing's place when it's undone and redone
   expect_last_drawing(paved(hamlet(), [0, 1]))
 }
 
+test "with the storage full, the page says so, and drawing and undoing still work" {
+  tab = open_hamlet()
+  tab.set_storage_full(true)
+  play(tab, ["Draw a village", "Grass A1-A2"])
+  expect tab.has_text(css("[role=alert]"), "couldn't be saved")
+  expect_map(tab, Game(paved(hamlet(), [0, 1])))
+  tab.click("Undo")
+  expect_map(tab, Game(hamlet()))
+}
+
+test "a saved drawing that can't be read isn't offered, and doesn't stop the next being kept" {
+  tab = open_hamlet()
+  tab.store(:local, "drawing", each("not JSON", `"not a village"`))
+  tab.click("Draw a village")
+  expect tab.is_disabled("Last drawing")
+  tab.click("Grass A1-A2")
+  expect_last_drawing(paved(hamlet(), [0, 1]))
+}
+
 test "going back within the page doesn't leave an old map in the address" {
   tab = open_hamlet()
   tab.visit("{tab.address()}#map")
