@@ -119,3 +119,13 @@ test "going back within the page doesn't leave an old map in the address" {
   tab.reload()
   expect_map(tab, Game(paved(hamlet(), [0, 1])))
 }
+
+test "a street that's erased just before a reload stays gone" {
+  tab = open_tab("/")
+  play(tab, ["Draw a village", "Erase"])
+  tab.press_in("Street A4-A5", "enter")
+  tab.reload()
+  expect shaded(tab) == "B4:1 E1:5 E2:5"
+  tab.click("Draw a village")
+  expect tab.is_visible("Grass A4-A5")
+}
