@@ -2,22 +2,23 @@
 // changing the village.
 import json
 import random { Rng }
-import test_tabs { BrowserTab, css, wait }
+import test_tabs { BrowserTab, becomes_true, css, wait }
 import ../rules/game { Game }
 import ../rules/grid
 import ../rules/postcode
 import ../rules/samples { hamlet }
-import ../screen { expect_map, open_village, play }
+import ../screen { expect_map, open_village, play, point_at }
 
 with test_tabs
 
-type Deed = mark | clear | reopen | generate | undo | redo | reload | follow_link
+type Deed = mark | stroke | move | clear | reopen | generate | undo | redo | reload | follow_link
 
-// Making up a village is slow, so it's left out of these, and each run does it twice.
+// The quick deeds. Making up a village is slow, and a stroke needs a real browser.
 const deeds: List<Deed> = [
   :mark, :mark, :mark, :clear, :reopen, :undo, :undo, :undo, :redo, :redo, :reload, :follow_link,
 ]
 
+// It returns as soon as the map has changed.
 fn perform(tab: BrowserTab, deed: Deed, edit rng: Rng) {
   play(tab, ["Draw a village", "Gate"])
   match deed {
@@ -25,16 +26,28 @@ fn perform(tab: BrowserTab, deed: Deed, edit rng: Rng) {
       lane = grid.all_lanes[rng.below(grid.all_lanes.size)]
       tab.press_in(css(".dot[aria-label$='{lane.name()}']"), "enter")
     }
+    :stroke => {
+      tab.click("Street")
+      point_at(tab, rng.below(grid.corner_count))
+      tab.pointer_down()
+      point_at(tab, rng.below(grid.corner_count))
+      tab.pointer_up()
+    }
+    :move => {
+      play(tab, ["Move", "Pick up the pond"])
+      tab.click("Put it at {grid.name(rng.below(grid.corner_count))}")
+    }
     :clear => tab.click("Clear streets")
     :reopen => if tab.is_enabled("Last drawing") { tab.click("Last drawing") }
-    :generate => tab.click("New village")
+    :generate => {
+      tab.click("New village")
+      expect becomes_true(1s, () => tab.attribute("New village", "aria-busy") != "true")
+    }
     :undo => tab.press("ctrl+z")
     :redo => tab.press("ctrl+shift+z")
     :reload => tab.reload()
     :follow_link => tab.visit("/?village={postcode.encode(hamlet())}")
   }
-
-  wait(500ms)
 }
 
 fn shown(tab: BrowserTab) -> Text {
@@ -85,7 +98,42 @@ test "only drawing replaces the kept drawing, and undoing that gives back what i
   }
 }
 
-test "the address comes to hold the map that's on show, whichever of the two has changed" {
+fn expect_address_holds_map(tab: BrowserTab) {
+  expect_map(tab, Game(postcode.decode(shown(tab)) else panic("it's a whole village")))
+}
+
+test "the address holds the map as soon as it has changed, whatever changed it" {
+  set_time_limit(2m)
+  var rng = random.new(u32(each(0..2)))
+  tab = open_village(hamlet())
+  for deed in rng.sample(Deed.all, Deed.all.size) {
+    for part in [deed, :undo, :redo] {
+      perform(tab, part, edit rng)
+      expect_address_holds_map(tab)
+    }
+  }
+}
+
+test "the address keeps up with 45 edits in a burst, and catches up with any more" {
+  set_time_limit(2m)
+  tab = open_village(hamlet())
+  play(tab, ["Draw a village", "Gate"])
+  for count, lane in grid.all_lanes {
+    before = shown(tab)
+    tab.press_in(css(".dot[aria-label$='{lane.name()}']"), "enter")
+    if count < 45 { expect shown(tab) != before and shown(tab) == kept(tab) }
+  }
+
+  wait(600ms)
+  expect_address_holds_map(tab)
+
+  // A map that was undone before the address could take it mustn't turn up there later.
+  for chord in ["ctrl+z", "ctrl+shift+z", "ctrl+z", "ctrl+shift+z"] { tab.press(chord) }
+  wait(600ms)
+  expect_address_holds_map(tab)
+}
+
+test "the address holds the map that's on show, whichever of the two has changed" {
   set_time_limit(2m)
   var rng = random.new(u32(each(0..2)))
   tab = open_village(hamlet())
@@ -111,7 +159,6 @@ test "the address comes to hold the map that's on show, whichever of the two has
       }
     }
 
-    wait(500ms)
-    expect_map(tab, Game(postcode.decode(shown(tab)) else panic("it's a whole village")))
+    expect_address_holds_map(tab)
   }
 }
