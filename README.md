@@ -14,6 +14,7 @@ It's written in Stet, whose pages are experimental. It has been tried only in Ch
 - The number on a shaded corner is how many turns the goose would need to catch him there.
 - **New village** makes up a map on which the computer's goose can be beaten. That can hold the page up for a second or more. Par is the shortest round that a limited search found, so you may beat it. In a drawing with dozens of gates, par or a hint can take two seconds.
 - **Draw a village** lets you lay streets, hang gates and move the houses, while the traps follow. The address holds the whole map, so a link shares it. The browser keeps your last drawing, but not a game in progress. Any edit replaces that drawing, and undoing the edit brings it back, unless another tab has saved one since.
+- The address changes with the map, so a reload keeps the map however soon it comes. The exception is a burst, since browsers limit how often an address may change. After about 50 changes in 10 seconds, the address is up to half a second behind until the burst eases. Each street of a stroke can count as a change.
 
 ## The rules that it keeps
 

@@ -9,9 +9,6 @@ import ../computer/generator
 import ../play/chase
 import ../rules/postcode
 
-// Browsers limit how often an address may change, so a burst of edits makes only one change.
-const address_pause = 300ms
-
 // This gives the page time to say that it's busy.
 const paint_pause = 50ms
 
@@ -36,6 +33,14 @@ fn current() -> Version { Version { village: chase.village, replaced: @replaced 
 fn show(version: Version) {
   @replaced = version.replaced
   chase.start_in(version.village)
+  update_address()
+}
+
+// This needs no pause, since the router keeps within the browsers' limits on changes of address.
+fn update_address() {
+  if chase.village != chase.linked_village() {
+    router.replace("?village={postcode.encode(chase.village)}")
+  }
 }
 
 fn save_and_show(village: Village) {
@@ -72,14 +77,11 @@ pub fn go_forward() {
 
 pub fn reopen_drawing() { revise(postcode.decode(@drawing.value) else return) }
 
-// Back and Forward can change the address without loading the page, so this follows that too.
+// Back and Forward can change the address without loading the page.
 task keep_address {
-  restart on chase.village, router.url
+  restart on router.url
 
-  await sleep(address_pause)
-  if chase.village != chase.linked_village() {
-    router.replace("?village={postcode.encode(chase.village)}")
-  }
+  update_address()
 }
 
 task report_damaged_link {
