@@ -10,7 +10,7 @@ It's written in Stet, whose pages are experimental. It has been tried only in Ch
 
 ## Playing
 
-- Play the baker or the goose against the computer, or both with a friend. Press a ring to step. Press a gate to go through and shut it, or to honk it open. "How to play" lists the keys.
+- Play the baker or the goose against the computer, or both with a friend. Press a ring to step. Press a gate to go through and shut it, or to honk it open. "How to play" lists the keys. A button keeps the focus while it can't be pressed, as Wait does through the computer's turn, and a held Enter presses it only once.
 - The number on a shaded corner is how many turns the goose would need to catch him there.
 - **New village** makes up a map on which the computer's goose can be beaten. That can hold the page up for a second or more. Par is the shortest round that a limited search found, so you may beat it. In a drawing with dozens of gates, par or a hint can take two seconds.
 - **Draw a village** lets you lay streets, hang gates and move the houses, while the traps follow. The address holds the whole map, so a link shares it. The browser keeps your last drawing, but not a game in progress. Any edit replaces that drawing, and undoing the edit brings it back, unless another tab has saved one since.

@@ -1,5 +1,6 @@
 // What stands beside the map while someone is drawing.
 import icons { Icon }
+import ../control { Control }
 import ../play/commentary { landmark_name }
 import ../villages/places
 import ./easel
@@ -26,16 +27,16 @@ pub view DrawPanel(on.done) {
     </small>
   </div>
   <div class="buttons">
-    <button disabled={not places.can_undo} on.click={easel.run(:undo)}>
+    <Control is_enabled={places.can_undo} on.press={easel.run(:undo)}>
       <Icon name={icons.undo_2}/>"Undo"
-    </button>
-    <button disabled={not places.can_redo} on.click={easel.run(:redo)}>
+    </Control>
+    <Control is_enabled={places.can_redo} on.press={easel.run(:redo)}>
       <Icon name={icons.redo_2}/>"Redo"
-    </button>
+    </Control>
     <button on.click={easel.clear_streets()}><Icon name={icons.sprout}/>"Clear streets"</button>
-    <button disabled={not places.has_other_drawing} on.click={places.reopen_drawing()}>
+    <Control is_enabled={places.has_other_drawing} on.press={places.reopen_drawing()}>
       <Icon name={icons.map}/>"Last drawing"
-    </button>
+    </Control>
   </div>
   <button class="primary" on.click={on.done()}>"Play in this village"</button>
 }

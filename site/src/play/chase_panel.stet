@@ -1,5 +1,6 @@
 // What stands beside the map during a chase.
 import icons { Icon }
+import ../control { Control }
 import ../map/figures { Loaf, Portrait }
 import ../rules/traps { leaves_baker_trapped, shading }
 import ../rules/village { house_count }
@@ -30,29 +31,29 @@ pub view ChasePanel() {
   </div>
   <div class="buttons">
     <WaitButton bout={chase.bout}/>
-    <button disabled={not chase.bout.awaits_person()} on.click={chase.ask_for_hint()}>
+    <Control is_enabled={chase.bout.awaits_person()} on.press={chase.ask_for_hint()}>
       <Icon name={icons.lightbulb}/>"Hint"
-    </button>
-    <button disabled={not chase.bout.can_undo()} on.click={chase.undo()}>
+    </Control>
+    <Control is_enabled={chase.bout.can_undo()} on.press={chase.undo()}>
       <Icon name={icons.undo_2}/>"Undo"
-    </button>
-    <button disabled={chase.bout.turns.is_empty()} on.click={chase.start_over()}>
+    </Control>
+    <Control is_enabled={not chase.bout.turns.is_empty()} on.press={chase.start_over()}>
       <Icon name={icons.rotate_ccw}/>"Start over"
-    </button>
+    </Control>
   </div>
 }
 
 view WaitButton(bout: Bout) {
   live is_risky = bout.awaits_person() and leaves_baker_trapped(bout.game, :wait)
 
-  <button
-    disabled={not bout.awaits_person()}
+  <Control
+    is_enabled={bout.awaits_person()}
     class.risky={@is_risky}
     aria-description={if @is_risky { commentary.caution }}
-    on.click={chase.attempt(:wait)}
+    on.press={chase.attempt(:wait)}
   >
     <Icon name={icons.hourglass}/>"Wait"
-  </button>
+  </Control>
 }
 
 view Status(bout: Bout) {
