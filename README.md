@@ -11,7 +11,9 @@ It's written in Stet, whose pages are experimental. It has been tried only in Ch
 ## Playing
 
 - Play the baker or the goose against the computer, or both with a friend. Press a ring to step. Press a gate to go through and shut it, or to honk it open. "How to play" lists the keys. A button keeps the focus while it can't be pressed, as Wait does through the computer's turn, and a held Enter presses it only once.
-- The number on a shaded corner is how many turns the goose would need to catch him there.
+- Each side has 60 turns, and a step, a shut, a honk and a wait each use one. If the goose's 60th ends without a winner, the bread has gone cold and it's a draw. Undo gives turns back. The tally counts the baker's, and from his 50th until the end the status counts down the goose's.
+- The number on a shaded corner is the fewest turns that the goose would need to catch him there. A corner isn't shaded, nor a move red, if the goose hasn't that many left. While you draw, it has all 60.
+- A hint offers the baker a winning round only if it fits in the turns that he has left.
 - **New village** makes up a map on which the computer's goose can be beaten. That can hold the page up for a second or more. Par is the shortest round that a limited search found, so you may beat it. In a drawing with dozens of gates, par or a hint can take two seconds.
 - **Draw a village** lets you lay streets, hang gates and move the houses, while the traps follow. The address holds the whole map, so a link shares it. The browser keeps your last drawing, but not a game in progress. Any edit replaces that drawing, and undoing the edit brings it back, unless another tab has saved one since.
 - The address changes with the map, so a reload keeps the map however soon it comes. The exception is a burst, since browsers limit how often an address may change. After about 50 changes in 10 seconds, the address is up to half a second behind until the burst eases. Each street of a stroke can count as a change.
@@ -42,8 +44,9 @@ Any move that the computer picks is proved to be allowed. How well it plays is o
 - A corner is judged as if the baker had just stepped onto it. On his own turn, the corner that he's on is shaded only if no step saves him.
 - "With the gates as they stand" means that nobody shuts a gate or honks from then on. So a gate may save him from a shaded corner, and a honk may trap him on a clear one.
 - The fifth loaf wins at once, and the solver knows it. A dead end with the last house in it isn't a trap.
-- There's no clock. A person who sits the goose on a doorstep, or beside the only way to one, can stall the game. The computer's goose always chases.
-- The computer's baker looks less far ahead the longer he goes without a delivery. A perfect one would just circle a loop. The goose's hints only chase him, so in some villages following them never ends the game.
+- A person who sits the goose on a doorstep, or beside the only way to one, can hold out for a draw. The computer's goose always chases.
+- A draw is silent. A honk on the goose's last turn opens its gate, but isn't heard or shown over the map, since that's how the goose celebrates a catch.
+- The computer's baker looks less far ahead the longer he goes without a delivery. A perfect one would just circle a loop. The goose's hints only chase him, so in some villages following them ends in a draw.
 - Editing the village or changing sides starts the chase over. A village with something cut off, or a house behind a shut gate, gets a warning, and can still be played.
 
 ## The code
