@@ -1,7 +1,7 @@
 // Looks for a way to deliver every loaf against the computer's goose. That gives hints, sets par,
 // and shows that a generated village can be won. It keeps only the likeliest lines, so it can miss
 // a win.
-import ../rules/game { Game, Move }
+import ../rules/game { Game, Move, Position }
 import ../rules/grid
 import ./atlas { Atlas }
 import ./goose
@@ -20,7 +20,7 @@ pub fn winning_moves(game: Game) -> List<Move>? {
   require game.turn == :baker
 
   walks = grid.all_corners.map(from => distances(game.village, from, 0))
-  var atlas = Atlas(), seen = Set<Game>()
+  var atlas = Atlas(), seen = Set<Position>()
   var lines: List<Line> = [Line { game, moves: [] }]
   for _ in 0..most_turns {
     var longer = List<Line>()
@@ -28,7 +28,7 @@ pub fn winning_moves(game: Game) -> List<Move>? {
       if atlas.chart_count() > most_charts { return none }
       for next in line.continuations(edit atlas) {
         if next.game.winner() == :baker { return next.moves }
-        if seen.add(next.game) { longer.push(next) }
+        if seen.add(next.game.position()) { longer.push(next) }
       }
     }
 

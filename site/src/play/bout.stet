@@ -107,8 +107,6 @@ fn Bout.last_turn_by_person(self) -> Int? {
   @turns.find_last_where(turn => plays(@side, turn.before.turn))
 }
 
-pub fn Bout.turns_taken(self, role: Role) -> Size { @turns.count(turn => turn.before.turn == role) }
-
 // The turns that the baker has had since his last delivery.
 pub fn Bout.idle_turns(self) -> Size {
   @turns.count(turn => turn.before.turn == :baker and turn.before.loaves == @game.loaves)

@@ -98,7 +98,7 @@ view Tally(bout: Bout) {
         </svg>
       </dd>
     </div>
-    <div><dt>"Turns"</dt><dd class="turns">"{bout.turns_taken(:baker)}"</dd></div>
+    <div><dt>"Turns"</dt><dd class="turns">"{bout.game.turns_taken(:baker)}"</dd></div>
     if bout.side == :baker {
       <div><dt>"Par"</dt><dd class="par">{chase.par.map(turns => "{turns}") else "–"}</dd></div>
     }

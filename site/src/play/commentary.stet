@@ -27,7 +27,7 @@ pub fn headline(bout: Bout) -> Str {
 // `catch_in` is the shading of the baker's own corner.
 pub fn verdict(bout: Bout, catch_in: Int?) -> Text {
   if bout.game.winner() is some(winner) {
-    return "The {winner.name} wins in {bout.turns_taken(winner).with_noun("turn", "turns")}."
+    return "The {winner.name} wins in {bout.game.turns_taken(winner).with_noun("turn", "turns")}."
   }
 
   turns = catch_in else return "With the gates as they stand, the baker can get away."
@@ -42,7 +42,7 @@ pub fn epilogue(bout: Bout, par: Int?) -> Text {
 
   cheer = "The whole village has its bread"
   if bout.side != :baker { return "{cheer}." }
-  over = bout.turns_taken(:baker) - (par else return "{cheer}.")
+  over = bout.game.turns_taken(:baker) - (par else return "{cheer}.")
   if over == 0 { return "{cheer}, right on par." }
   "{cheer}, {over.abs()} {if over < 0 { "under" } else { "over" }} par."
 }

@@ -3,14 +3,14 @@ import ../computer/atlas { Atlas }
 import ../computer/baker
 import ../computer/goose
 import ../computer/planner
-import ../rules/game { Game, Move }
+import ../rules/game { Game, Move, Position }
 import ./commentary
 
 pub data Hint { game: Game, move: Move, is_last_resort: Bool = false }
 
 // It remembers the round that it last found. A fresh search on each turn could change its mind for
 // ever, and lead the baker in circles.
-pub type Adviser { plan: Map<Game, Move> }
+pub type Adviser { plan: Map<Position, Move> }
 
 pub fn Adviser.new() -> Adviser { Adviser { plan: Map() } }
 
@@ -19,16 +19,16 @@ pub fn Adviser.advise(edit self, game: Game) -> Hint {
 
   var atlas = Atlas()
   if game.turn == :goose { return Hint { game, move: goose.choose(game, edit atlas) } }
-  if not @plan.has(game) { @plan = plan_from(game, edit atlas) }
-  if @plan.get(game) is some(move) { return Hint { game, move } }
+  if not @plan.has(game.position()) { @plan = plan_from(game, edit atlas) }
+  if @plan.get(game.position()) is some(move) { return Hint { game, move } }
   Hint { game, move: baker.choose(game, 0, edit atlas), is_last_resort: true }
 }
 
 // The baker's move in each position along a winning round. It's empty if none is found.
-fn plan_from(start: Game, edit atlas: Atlas) -> Map<Game, Move> {
-  var plan = Map<Game, Move>(), game = copy start
+fn plan_from(start: Game, edit atlas: Atlas) -> Map<Position, Move> {
+  var plan = Map<Position, Move>(), game = copy start
   for move in planner.winning_moves(start) else [] {
-    plan[game] = move
+    plan[game.position()] = move
     game = planner.after_reply(game, move, edit atlas)
   }
 

@@ -14,7 +14,11 @@ pub type Game {
   pub readonly turn: Role = :baker,
   pub readonly fed: Fed = deliveries.nobody,
   pub readonly loaves: Int = house_count,
+  baker_turns: Size = 0,
+  goose_turns: Size = 0,
 }
+  // The baker has the first turn of each pair.
+  claim @baker_turns == @goose_turns + if @turn == :goose { 1 } else { 0 }
   // The basket has one loaf for each house that's still waiting, so no house has taken two.
   claim @loaves == hungry_count(@fed)
   // The baker never stands at a door without having delivered there.
@@ -22,13 +26,25 @@ pub type Game {
   // They can't both have won.
   claim @baker != @goose or @loaves > 0
 
+// How a game stands, however many turns it took to get there.
+pub data Position { village: Village, baker: Corner, goose: Corner, turn: Role, fed: Fed }
+
 pub fn Game.new(village: Village) -> Game {
   claim identical(result.village, village)
   claim result.baker == village.sites[bakery] and result.goose == village.sites[pond]
   claim result.turn == :baker and result.winner() is none
   claim result.loaves == 5 and every house: House { not is_fed(result.fed, house) }
+  claim every role: Role { result.turns_taken(role) == 0 }
 
   Game { village, baker: village.sites[bakery], goose: village.sites[pond] }
+}
+
+pub fn Game.position(self) -> Position {
+  Position { village: @village, baker: @baker, goose: @goose, turn: @turn, fed: @fed }
+}
+
+pub fn Game.turns_taken(self, role: Role) -> Size {
+  if role == :baker { @baker_turns } else { @goose_turns }
 }
 
 pub fn Game.winner(self) -> Role? {
@@ -88,6 +104,11 @@ pub fn Game.play(edit self, move: Move) -> Bool {
   claim if result { @turn != old @turn } else { identical(self, old self) }
   claim if old @turn == :baker { @goose == old @goose } else { @baker == old @baker }
 
+  // Every kind of move uses one turn of whoever makes it, and none of the other's.
+  claim every role: Role {
+    @turns_taken(role) == old @turns_taken(role) + if result and role == old @turn { 1 } else { 0 }
+  }
+
   // Nobody passes a shut gate, or leaves the streets.
   claim @baker == old @baker
     or (old @village).street_between(old @baker, @baker) is :paved | :open_gate
@@ -141,6 +162,7 @@ pub fn Game.play(edit self, move: Move) -> Bool {
     :wait => {}
   }
 
+  if @turn == :baker { @baker_turns += 1 } else { @goose_turns += 1 }
   @turn = if @turn == :baker { :goose } else { :baker }
   true
 }

@@ -61,3 +61,14 @@ test "every allowed move is listed" (seed: u32, turns: u8) {
   every_move = steps + grid.all_lanes.map(gate => Move.honk(gate)) + [Move.wait]
   expect game.moves() == every_move.filter(move => game.allows(move))
 }
+
+test "a step, a shut, a honk and a wait each use one turn, and a refused move uses none" {
+  var game = played(hamlet(), [:step_and_shut(15), :honk(lane(14, 15)), :step(8), :wait, :wait])
+  expect not game.play(:step(0))
+  expect (game.turns_taken(:baker), game.turns_taken(:goose)) == (3, 2)
+}
+
+test "a position that comes round again is the same position, in a later game" {
+  later = played(hamlet(), [:wait, :wait])
+  expect later != Game(hamlet()) and later.position() == Game(hamlet()).position()
+}

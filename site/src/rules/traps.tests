@@ -1,3 +1,4 @@
+import ./game { Position }
 import ./samples { hamlet, played, wandered }
 import ./village { Village }
 
@@ -53,13 +54,15 @@ test "the shading agrees with playing the game out" (seed: u32, moves: u8) {
   }
 }
 
-// Every game that can come about in a village, with its shading.
-fn every_position(village: Village) -> Map<Game, List<Int?>> {
-  var found = Map<Game, List<Int?>>(), pending: List<Game> = [Game(village)]
-  while pending.pop() is some(game) {
-    if found.has(game) { continue }
-    found[game] = shading(game)
-    pending.append(game.moves().map(move => game.after(move)))
+// Every position that can come about in a village, with the shortest game to reach it and its
+// shading.
+fn every_position(village: Village) -> Map<Position, (Game, List<Int?>)> {
+  var found = Map<Position, (Game, List<Int?>)>(), pending = Deque<Game>()
+  pending.push_back(Game(village))
+  while pending.pop_front() is some(game) {
+    if found.has(game.position()) { continue }
+    found[game.position()] = (game, shading(game))
+    for move in game.moves() { pending.push_back(game.after(move)) }
   }
 
   found
@@ -70,13 +73,13 @@ fn every_position(village: Village) -> Map<Game, List<Int?>> {
 test "in every position of the hamlet, the shading follows from the shading a move later" {
   set_time_limit(2m)
   positions = every_position(hamlet())
-  expect positions.any((game, _) => game.winner() == :baker)
-  for game, traps in positions {
+  expect positions.any((_, found) => found.0.winner() == :baker)
+  for _, (game, traps) in positions {
     if game.winner() is not none { continue }
     var outcomes = List<Int?>()
     for move in game.moves().filter(move => move is :step(_) | :wait) {
       next = game.after(move)
-      later = positions.get(next) else panic("every position was found")
+      (_, later) = positions.get(next.position()) else panic("every position was found")
       outcomes.push(if next.winner() == :goose { 0 } else { later[next.baker] })
       if game.turn == :baker and move is :step(to) { expect traps[to] == later[to] }
     }
