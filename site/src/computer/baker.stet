@@ -20,7 +20,7 @@ pub fn foresight(idle_turns: Size) -> Int {
 // He keeps out of the traps that he notices, heads for the nearest door, and shuts a gate if that
 // holds the goose up and costs him nothing.
 pub fn choose(game: Game, idle_turns: Size, edit atlas: Atlas) -> Move {
-  require game.turn == :baker and game.winner() is none
+  require game.turn == :baker and not game.is_over()
 
   // A move that was refused would leave the person waiting for ever.
   claim game.allows(result)

@@ -6,7 +6,7 @@ import ./routes { unreachable }
 // It goes for the quickest forced catch, and otherwise gets as close as it can. It never sits on a
 // doorstep, which would spoil the baker's game without winning its own.
 pub fn choose(game: Game, edit atlas: Atlas) -> Move {
-  require game.turn == :goose and game.winner() is none
+  require game.turn == :goose and not game.is_over()
 
   // A move that was refused would leave the person waiting for ever.
   claim game.allows(result)

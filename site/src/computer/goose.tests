@@ -1,5 +1,5 @@
 import random
-import ../rules/samples { hamlet, lane, played, wandered }
+import ../rules/samples { MoveCount, hamlet, lane, played, wandered }
 import ../rules/traps { shading }
 
 fn choice(game: Game) -> Move {
@@ -17,11 +17,11 @@ test "it honks a gate open to spoil his loop" {
 
 test "it keeps the shading's promise, against a baker who leaves the gates alone" (
   seed: u32,
-  moves: u8,
+  moves: MoveCount,
 ) {
   var game = wandered(seed, moves), atlas = Atlas(), rng = random.new(seed)
   var turns_left = shading(game)[game.baker] else return
-  while game.winner() is none {
+  while not game.is_over() {
     if game.turn == :goose {
       game = game.after(choose(game, edit atlas))
       turns_left -= 1

@@ -8,21 +8,20 @@ import ./goose
 import ./routes { distances, hungry_doors }
 
 const lines_kept = 40
-const most_turns = 60
 
 // A drawn village can have dozens of gates, and each arrangement of them has to be solved.
 const most_charts = 200
 
 type Line { game: Game, moves: List<Move> }
 
-// Returns the baker's moves, in order.
+// Returns the baker's moves, in order. They fit in the turns that he has left.
 pub fn winning_moves(game: Game) -> List<Move>? {
   require game.turn == :baker
 
   walks = grid.all_corners.map(from => distances(game.village, from, 0))
   var atlas = Atlas(), seen = Set<Position>()
   var lines: List<Line> = [Line { game, moves: [] }]
-  for _ in 0..most_turns {
+  for _ in 0..game.turns_left(:baker) {
     var longer = List<Line>()
     for line in lines {
       if atlas.chart_count() > most_charts { return none }
@@ -50,7 +49,7 @@ fn Line.continuations(self, edit atlas: Atlas) -> List<Line> {
 // The game after a move of the baker's and the computer's reply to it.
 pub fn after_reply(game: Game, move: Move, edit atlas: Atlas) -> Game {
   next = game.after(move)
-  if next.winner() is none { next.after(goose.choose(next, edit atlas)) } else { next }
+  if next.is_over() { next } else { next.after(goose.choose(next, edit atlas)) }
 }
 
 // The length of the rest of his round, if he always went to the nearest door and met no goose.

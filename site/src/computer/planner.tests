@@ -25,7 +25,7 @@ test "whatever it finds does win" {
     moves = winning_moves(game) else continue
     for move in moves {
       game = game.after(move)
-      if game.winner() is none { game = game.after(goose.choose(game, edit atlas)) }
+      if not game.is_over() { game = game.after(goose.choose(game, edit atlas)) }
     }
 
     expect game.winner() == :baker

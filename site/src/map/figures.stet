@@ -1,5 +1,5 @@
 // The two characters and a loaf. Each faces right, and is drawn around the origin.
-import ../rules/game { Role }
+import ../rules/game { Game, Role }
 
 pub view Figure(role: Role) {
   match role {
@@ -8,9 +8,17 @@ pub view Figure(role: Role) {
   }
 }
 
-// A figure on its own, outside the map.
-pub view Portrait(role: Role) {
-  <svg viewBox="-32 -57 68 80" aria-hidden="true"><Figure role={role}/></svg>
+// The winner, or else whoever has the turn, outside the map. A draw has only the bread to show.
+pub view Portrait(game: Game) {
+  role = if game.is_draw() { none } else { some(game.winner() else game.turn) }
+
+  <svg viewBox="-32 -57 68 80" aria-hidden="true" data-portrait={role?.name else "loaf"}>
+    if role is some(shown) {
+      <Figure role={shown}/>
+    } else {
+      <g transform="translate(2 -17) scale(2.4)"><Loaf/></g>
+    }
+  </svg>
 }
 
 view Baker() {

@@ -26,11 +26,17 @@ pub type Bout {
   // `Game.play` promises of one move holds of a whole bout, however much of it was undone.
   claim is_new(game_after(0, @turns, @game))
   claim every at in 0..@turns.size { @turns[at].leads_to(game_after(at + 1, @turns, @game)) }
+  // The game has counted just the turns that haven't been undone, so a bout can't outlast the
+  // limit.
+  claim every at in 0..=@turns.size { turns_in(game_after(at, @turns, @game)) == at }
+  claim @turns.size <= 120
 
 // The game as it stood after the first `count` turns.
 spec fn game_after(count: Int, turns: [Turn], latest: Game) -> Game {
   if count < turns.size { turns[count].before } else { latest }
 }
+
+spec fn turns_in(game: Game) -> Int { game.turns_taken(:baker) + game.turns_taken(:goose) }
 
 spec fn is_new(game: Game) -> Bool { game == Game(game.village) }
 
@@ -51,11 +57,9 @@ pub fn Bout.village(self) -> Village {
   (@turns.first()?.before else @game).village
 }
 
-pub fn Bout.awaits_person(self) -> Bool { @game.winner() is none and plays(@side, @game.turn) }
+pub fn Bout.awaits_person(self) -> Bool { not @game.is_over() and plays(@side, @game.turn) }
 
-pub fn Bout.awaits_computer(self) -> Bool {
-  @game.winner() is none and not plays(@side, @game.turn)
-}
+pub fn Bout.awaits_computer(self) -> Bool { not @game.is_over() and not plays(@side, @game.turn) }
 
 // Returns false, and changes nothing, if the move isn't allowed.
 pub fn Bout.play(edit self, move: Move) -> Bool {
@@ -82,7 +86,7 @@ pub fn Bout.can_undo(self) -> Bool {
 
 // Takes back a person's last move, along with the computer's reply.
 pub fn Bout.undo(edit self) {
-  // The whole game comes back as it stood then, with its gates and its loaves.
+  // The whole game comes back as it stood then, with its gates, its loaves and its turns.
   claim @turns.size <= old @turns.size and @turns == (old @turns)[..@turns.size]
   claim @game == game_after(@turns.size, old @turns, old @game)
   claim @side == old @side and @village() == old @village()

@@ -77,7 +77,7 @@ test "through a random bout with undos, the page agrees with a plain list of gam
   tab = open_village(game.village)
   screen.play(tab, ["Mute", "Both"])
   for _ in 0..60 {
-    if game.winner() is not none or rng.below(6) == 0 {
+    if game.is_over() or rng.below(6) == 0 {
       tab.press("ctrl+z")
       game = earlier.pop() else game
     } else {

@@ -60,7 +60,7 @@ view Status(bout: Bout) {
   live catch_in = shading(bout.game)[bout.game.baker]
 
   <div class="news" role="status">
-    <Portrait role={bout.game.winner() else bout.game.turn}/>
+    <Portrait game={bout.game}/>
     <h2>{commentary.headline(bout)}</h2>
     <p class="latest">
       if chase.hint is some(hint) {

@@ -11,9 +11,12 @@ const landmark_names = [
 // What a screen reader says of a move that's marked in red.
 pub const caution = "This leaves the baker trapped."
 
+const cold_bread = "The bread has gone cold"
+
 pub fn landmark_name(landmark: Landmark) -> Str { landmark_names[landmark] }
 
 pub fn headline(bout: Bout) -> Str {
+  if bout.game.is_draw() { return cold_bread }
   match (bout.game.winner(), bout.game.turn, bout.awaits_person()) {
     (some(:baker), _, _) => "Every loaf delivered!"
     (some(:goose), _, _) => "The baker is caught!"
@@ -26,6 +29,7 @@ pub fn headline(bout: Bout) -> Str {
 
 // `catch_in` is the shading of the baker's own corner.
 pub fn verdict(bout: Bout, catch_in: Int?) -> Text {
+  if bout.game.is_draw() { return draw_words(bout.game) }
   if bout.game.winner() is some(winner) {
     return "The {winner.name} wins in {bout.game.turns_taken(winner).with_noun("turn", "turns")}."
   }
@@ -36,6 +40,7 @@ pub fn verdict(bout: Bout, catch_in: Int?) -> Text {
 
 // The last word on a bout that has ended. Par only counts against the computer's goose.
 pub fn epilogue(bout: Bout, par: Int?) -> Text {
+  if bout.game.is_draw() { return "{cold_bread}. {draw_words(bout.game)}" }
   if bout.game.winner() == :goose {
     return "The goose waddles off with {bout.game.loaves.with_noun("loaf", "loaves")}."
   }
@@ -45,6 +50,10 @@ pub fn epilogue(bout: Bout, par: Int?) -> Text {
   over = bout.game.turns_taken(:baker) - (par else return "{cheer}.")
   if over == 0 { return "{cheer}, right on par." }
   "{cheer}, {over.abs()} {if over < 0 { "under" } else { "over" }} par."
+}
+
+fn draw_words(game: Game) -> Text {
+  "It's a draw, with {game.loaves.with_noun("loaf", "loaves")} left."
 }
 
 // What the control for a move is called.

@@ -8,6 +8,9 @@ import ./commentary
 pub view Honk() {
   game = chase.bout.game
 
+  // A honk that ended in a draw would look like the goose's win.
+  if game.is_draw() { return }
+
   if chase.bout.turns.last()?.move is some(:honk(_)) or game.winner() == :goose {
     at = position(game.goose)
     <div
@@ -22,11 +25,11 @@ pub view Honk() {
 }
 
 pub view Ending() {
-  winner = chase.bout.game.winner() else return
+  if not chase.bout.game.is_over() { return }
 
   // The card takes the half of the map where the finish didn't happen.
   <div class="ending card" class.high={position(chase.bout.game.baker).percent_down() > 50.0}>
-    <Portrait role={winner}/>
+    <Portrait game={chase.bout.game}/>
     <div class="stack">
       <p>{commentary.epilogue(chase.bout, chase.par)}</p>
       <div class="row">

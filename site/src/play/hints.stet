@@ -15,7 +15,7 @@ pub type Adviser { plan: Map<Position, Move> }
 pub fn Adviser.new() -> Adviser { Adviser { plan: Map() } }
 
 pub fn Adviser.advise(edit self, game: Game) -> Hint {
-  require game.winner() is none
+  require not game.is_over()
 
   var atlas = Atlas()
   if game.turn == :goose { return Hint { game, move: goose.choose(game, edit atlas) } }

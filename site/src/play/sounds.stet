@@ -46,7 +46,11 @@ pub fn announce(turn: Turn) {
 }
 
 fn tune(turn: Turn) -> List<Note> {
-  match (turn.before.after(turn.move).winner(), turn.move) {
+  game = turn.before.after(turn.move)
+
+  // A honk that ended in a draw would sound like the goose's win.
+  if game.is_draw() { return [] }
+  match (game.winner(), turn.move) {
     (some(:baker), _) => fanfare
     (some(:goose), _) | (_, :honk(_)) => honk
     _ if turn.is_delivery() => doorbell

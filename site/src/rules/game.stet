@@ -3,6 +3,9 @@ import ./deliveries { Fed, after_visit, hungry_count, is_fed }
 import ./grid { Corner, Lane, lane_between }
 import ./village { House, Village, bakery, house_count, pond }
 
+// Each side has this many turns.
+pub const turn_limit = 60
+
 pub type Role = baker | goose
 pub type Move = step(Corner) | step_and_shut(Corner) | honk(Lane) | wait
 
@@ -19,6 +22,8 @@ pub type Game {
 }
   // The baker has the first turn of each pair.
   claim @baker_turns == @goose_turns + if @turn == :goose { 1 } else { 0 }
+  // Nobody gets a 61st turn.
+  claim @baker_turns <= 60 and @goose_turns <= 60
   // The basket has one loaf for each house that's still waiting, so no house has taken two.
   claim @loaves == hungry_count(@fed)
   // The baker never stands at a door without having delivered there.
@@ -32,7 +37,7 @@ pub data Position { village: Village, baker: Corner, goose: Corner, turn: Role, 
 pub fn Game.new(village: Village) -> Game {
   claim identical(result.village, village)
   claim result.baker == village.sites[bakery] and result.goose == village.sites[pond]
-  claim result.turn == :baker and result.winner() is none
+  claim result.turn == :baker and not result.is_over()
   claim result.loaves == 5 and every house: House { not is_fed(result.fed, house) }
   claim every role: Role { result.turns_taken(role) == 0 }
 
@@ -47,11 +52,35 @@ pub fn Game.turns_taken(self, role: Role) -> Size {
   if role == :baker { @baker_turns } else { @goose_turns }
 }
 
+pub fn Game.turns_left(self, role: Role) -> Size {
+  claim result == 60 - @turns_taken(role)
+
+  turn_limit - @turns_taken(role)
+}
+
 pub fn Game.winner(self) -> Role? {
   claim (result == :goose) == (@baker == @goose)
   claim (result == :baker) == every house: House { is_fed(@fed, house) }
 
   if @baker == @goose { :goose } else if @loaves == 0 { :baker } else { none }
+}
+
+// A win on either side's last turn still counts.
+pub fn Game.is_draw(self) -> Bool {
+  claim result == (@turns_taken(:goose) == 60 and @baker != @goose and @loaves > 0)
+
+  @turns_left(:goose) == 0 and @winner() is none
+}
+
+pub fn Game.is_over(self) -> Bool {
+  // It ends in exactly one of a delivery of every loaf, a catch and a draw.
+  claim [@loaves == 0, @baker == @goose, @is_draw()].count(ending => ending)
+    == if result { 1 } else { 0 }
+
+  // It never goes on with someone who has no turn to take.
+  claim result or @turns_left(@turn) > 0
+
+  @winner() is not none or @is_draw()
 }
 
 // The corner of whoever has the turn.
@@ -66,28 +95,28 @@ pub fn Game.mover(self) -> Corner {
 
 pub fn Game.allows(self, move: Move) -> Bool {
   // Nothing is allowed once the game is over.
-  claim if @winner() is not none { not result }
+  claim if @is_over() { not result }
 
   // The steps that are allowed are just the ones that the solver considers.
-  claim if @winner() is none and move is :step(to) {
+  claim if not @is_over() and move is :step(to) {
     result == (to != @mover() and to != @goose and @village.is_within_a_step(@mover(), to))
   }
 
   // Only the baker shuts a gate, by going through an open one that the goose isn't behind.
-  claim if @winner() is none and move is :step_and_shut(to) {
+  claim if not @is_over() and move is :step_and_shut(to) {
     result
       == (@turn == :baker and to != @goose and @village.street_between(@baker, to) == :open_gate)
   }
 
   // Only the goose honks, at any gate that's shut, however far away.
-  claim if @winner() is none and move is :honk(lane) {
+  claim if not @is_over() and move is :honk(lane) {
     result == (@turn == :goose and @village.street(lane) == :shut_gate)
   }
 
   // Either of them may wait, so nobody is ever left without a move.
-  claim if @winner() is none and move == :wait { result }
+  claim if not @is_over() and move == :wait { result }
 
-  if @winner() is not none { return false }
+  if @is_over() { return false }
   match move {
     :step(to) => to != @goose and @village.street_between(@mover(), to).is_passable
     :step_and_shut(to) =>

@@ -1,4 +1,5 @@
-import ./samples { hamlet, lane, played, wandered }
+import random
+import ./samples { MoveCount, hamlet, lane, played, waits, wandered }
 
 test "the baker moves first, and then they take turns" {
   game = played(hamlet(), [:step(13), :step(16), :wait])
@@ -55,7 +56,7 @@ test "a catch ends the game" {
   expect game.winner() == :goose and game.moves() == []
 }
 
-test "every allowed move is listed" (seed: u32, turns: u8) {
+test "every allowed move is listed" (seed: u32, turns: MoveCount) {
   game = wandered(seed, turns)
   steps = grid.all_corners.flat_map(to => [Move.step(to), Move.step_and_shut(to)])
   every_move = steps + grid.all_lanes.map(gate => Move.honk(gate)) + [Move.wait]
@@ -71,4 +72,24 @@ test "a step, a shut, a honk and a wait each use one turn, and a refused move us
 test "a position that comes round again is the same position, in a later game" {
   later = played(hamlet(), [:wait, :wait])
   expect later != Game(hamlet()) and later.position() == Game(hamlet()).position()
+}
+
+test "the goose's 60th turn ends in a draw, and nobody moves after it" {
+  var game = played(hamlet(), waits(59) + [Move.wait])
+  expect not game.is_over() and (game.turns_left(:baker), game.turns_left(:goose)) == (0, 1)
+  expect game.play(each(Move.wait, Move.step(16)))
+  expect game.is_draw() and game.winner() is none and game.moves() == []
+}
+
+test "random moves always come to exactly one ending, within 60 turns each" (seed: u32) {
+  var rng = random.new(seed), game = Game(samples.scribble(seed)), made = 0
+  while rng.choice(game.moves()) is some(move) {
+    game = game.after(move)
+    made += 1
+    expect made <= 120
+  }
+
+  expect game.is_over()
+  expect [game.loaves == 0, game.baker == game.goose, game.is_draw()].count(it => it) == 1
+  expect made == 120 or not game.is_draw()
 }

@@ -1,6 +1,6 @@
 // Villages and games for the other tests to use.
 import random
-import ./game { Game, Move }
+import ./game { Game, Move, turn_limit }
 import ./grid { Corner, Lane, lane_between }
 import ./postcode
 import ./village { Street, Village, landmark_count }
@@ -58,12 +58,18 @@ pub fn scribble(seed: u32) -> Village {
   village
 }
 
+// The moves of both sides waiting this many times each.
+pub fn waits(turns: Size) -> List<Move> { List.filled(2 * turns, Move.wait) }
+
+// How many moves a game can have had, if it isn't over.
+pub type MoveCount = Int where 0 <= it < 2 * turn_limit
+
 // A game after some random moves, none of which ends it.
-pub fn wandered(seed: u32, turns: Int) -> Game {
+pub fn wandered(seed: u32, turns: MoveCount) -> Game {
   var rng = random.new(seed), game = Game(scribble(seed))
   for _ in 0..turns {
     next = game.after(rng.choice(game.moves()) else panic("waiting is allowed"))
-    if next.winner() is none { game = next }
+    if not next.is_over() { game = next }
   }
 
   game

@@ -6,10 +6,11 @@ import ./grid { Corner, corner_count }
 import ./pursuit { baker_is_cornered, goose_can_force }
 import ./solver { Solution, solve }
 
-// With the baker on this corner, the goose can force a catch within this many turns. He's taken to
-// have just stepped there, unless he's there already and it's his turn, when he may still run.
+// With the baker on this corner, the goose can force a catch within this many turns, and has that
+// many left. He's taken to have just stepped there, unless he's there already and it's his turn,
+// when he may still run.
 pub spec fn is_trap(game: Game, corner: Corner, turns: Int) -> Bool {
-  if game.winner() is not none or corner == game.goose { return false }
+  if game.is_over() or corner == game.goose or turns > game.turns_left(:goose) { return false }
   if corner == game.baker and game.turn == :baker {
     return baker_is_cornered(game.village, game.fed, corner, game.goose, turns)
   }
@@ -41,6 +42,13 @@ pub fn shading(game: Game) -> List<Int?> {
     }
   }
 
+  // No number promises a catch after the goose's 60th turn, and nothing is shaded once it's over.
+  claim every corner: Corner {
+    if result[corner] is some(turns) {
+      not game.is_over() and turns >= 1 and game.turns_taken(:goose) + turns <= 60
+    }
+  }
+
   solution = solve(game.village)
   List.filled_by(corner_count, corner => trap_at(game, solution, corner))
 }
@@ -52,12 +60,14 @@ fn trap_at(game: Game, solution: Solution, corner: Corner) -> Int? {
     if is_trap(game, corner, turns) { result is some(fewest) and fewest <= turns }
   }
 
-  if game.winner() is not none or corner == game.goose { return none }
-  if corner == game.baker and game.turn == :baker {
-    return solution.turns_left(game.fed, corner, game.goose)
+  if game.is_over() or corner == game.goose { return none }
+  needed = try if corner == game.baker and game.turn == :baker {
+    solution.turns_left(game.fed, corner, game.goose)
+  } else {
+    solution.turns_to_catch(after_visit(game.village, game.fed, corner), corner, game.goose)
   }
 
-  solution.turns_to_catch(after_visit(game.village, game.fed, corner), corner, game.goose)
+  if needed <= game.turns_left(:goose) { needed } else { none }
 }
 
 // Whether a move is marked in red.
@@ -67,7 +77,8 @@ pub fn leaves_baker_trapped(game: Game, move: Move) -> Bool {
   // A trap is what the goose wants, so it's never warned off one.
   claim if game.turn == :goose { not result }
 
-  // The baker is warned just when the goose could force a catch, with the gates as he leaves them.
+  // The baker is warned just when the goose could force a catch in time, with the gates as he
+  // leaves them.
   claim if game.turn == :baker { result == is_lost(game.after(move)) }
 
   next = game.after(move)
@@ -76,6 +87,7 @@ pub fn leaves_baker_trapped(game: Game, move: Move) -> Bool {
 
 spec fn is_lost(game: Game) -> Bool {
   any turns: Size {
-    goose_can_force(game.village, game.fed, game.baker, game.goose, turns)
+    turns <= game.turns_left(:goose)
+      and goose_can_force(game.village, game.fed, game.baker, game.goose, turns)
   }
 }

@@ -1,5 +1,5 @@
 import ./game { Position }
-import ./samples { hamlet, played, wandered }
+import ./samples { MoveCount, hamlet, played, wandered }
 import ./village { Village }
 
 fn shaded(game: Game) -> List<(Int, Int)> {
@@ -31,7 +31,7 @@ test "nothing is shaded once the game is over" {
 
 // Plays out every line by the game's own rules, sharing nothing with the solver or its definition.
 fn ends_in_a_catch(game: Game, turns: Int) -> Bool {
-  if game.winner() is some(winner) { return winner == :goose }
+  if game.is_over() { return game.winner() == :goose }
   if turns == 0 { return false }
   moves = game.moves().filter(move => move is :step(_) | :wait)
   match game.turn {
@@ -40,7 +40,7 @@ fn ends_in_a_catch(game: Game, turns: Int) -> Bool {
   }
 }
 
-test "the shading agrees with playing the game out" (seed: u32, moves: u8) {
+test "the shading agrees with playing the game out" (seed: u32, moves: MoveCount) {
   game = wandered(seed, moves)
   traps = shading(game)
   for turns in 1..=3 {
@@ -75,7 +75,7 @@ test "in every position of the hamlet, the shading follows from the shading a mo
   positions = every_position(hamlet())
   expect positions.any((_, found) => found.0.winner() == :baker)
   for _, (game, traps) in positions {
-    if game.winner() is not none { continue }
+    if game.is_over() { continue }
     var outcomes = List<Int?>()
     for move in game.moves().filter(move => move is :step(_) | :wait) {
       next = game.after(move)

@@ -1,0 +1,106 @@
+// "Each side has 60 turns", as the page shows it.
+import test_tabs { BrowserTab, css, open_tab, wait }
+import ../screen { pieces, play }
+
+with test_tabs
+
+// Opens the first village for two people, who each wait this many times.
+fn open_after_waits(turns: Int) -> BrowserTab {
+  tab = open_tab("/")
+  play(tab, ["Mute", "Both"])
+  press_each(tab, "ss".repeat(turns))
+  tab
+}
+
+fn press_each(tab: BrowserTab, keys: Str) {
+  for letter in keys.chars { tab.press("{letter}") }
+}
+
+fn portraits(tab: BrowserTab) -> List<Text> {
+  [".news", ".ending"].map(
+    place => tab.attribute(css("{place} [data-portrait]"), "data-portrait") else "?"
+  )
+}
+
+fn expect_draw(tab: BrowserTab, loaves: Str) {
+  words = "It's a draw, with {loaves} left."
+  expect tab.texts(css(".news h2, .verdict")) == ["The bread has gone cold", words]
+  expect tab.texts(css(".ending p")) == ["The bread has gone cold. {words}"]
+  expect portraits(tab) == ["loaf", "loaf"]
+  expect tab.count(css("[data-trap], .move, .risky, .trapped, .honk")) == 0
+  expect tab.is_disabled("Wait") and tab.is_disabled("Hint")
+}
+
+test "the goose's 60th wait is a draw, and Undo gives it that turn again" {
+  set_time_limit(2m)
+  tab = open_after_waits(60)
+  expect_draw(tab, "5 loaves")
+  drawn = tab.screen()
+  press_each(tab, "sxh?")
+  expect tab.screen() == drawn
+
+  tab.click("Undo")
+  expect tab.is_visible("Your move, goose") and tab.count(css(".ending")) == 0
+  tab.click("Step southwest")
+  expect_draw(tab, "5 loaves")
+}
+
+// He walks C1, D2, E1, D2, C2, D3, E3, D4, C4, D5, E5, E6, D6, C5, B6, B7, while the goose waits.
+const round = "zsxszsesesxsxsesesxsxsdswswsesds"
+
+test "the fifth loaf wins on the baker's 60th turn" {
+  set_time_limit(2m)
+  tab = open_after_waits(44)
+  press_each(tab, round)
+  expect pieces(tab) == "B7 A4" and tab.is_visible("The baker wins in 60 turns.")
+  expect portraits(tab) == ["baker", "baker"]
+}
+
+test "a baker who needs a 61st turn draws" {
+  set_time_limit(2m)
+  tab = open_after_waits(45)
+  press_each(tab, round)
+  expect pieces(tab) == "B6 A4"
+  expect_draw(tab, "1 loaf")
+}
+
+// It walks B4, B3, C2, B2, while the baker waits.
+const pounce = "szsaszsw"
+
+test "a catch wins on the goose's 60th turn" {
+  set_time_limit(2m)
+  tab = open_after_waits(56)
+  press_each(tab, pounce)
+  expect pieces(tab) == "B2 B2" and tab.is_visible("The goose wins in 60 turns.")
+  expect portraits(tab) == ["goose", "goose"] and tab.count(css(".honk")) == 1
+}
+
+test "a goose that needs a 61st turn draws" {
+  set_time_limit(2m)
+  tab = open_after_waits(57)
+  press_each(tab, pounce)
+  expect pieces(tab) == "B2 C2"
+  expect_draw(tab, "5 loaves")
+}
+
+test "a honk on the last turn opens its gate, and doesn't look like a win" {
+  set_time_limit(2m)
+  tab = open_after_waits(59)
+  play(tab, ["Step southwest and shut the gate", "Honk open the gate at B2-C1"])
+  expect tab.count(css(".board .shut")) == 0 and tab.is_visible("The goose honked a gate open.")
+  expect_draw(tab, "5 loaves")
+}
+
+test "a goose that never leaves the pond draws, and the computer's baker stops" {
+  set_time_limit(2m)
+  tab = open_tab("/?village=fdFADUPFVQVQFJRQBJVEFRQmZElURRQE")
+  play(tab, ["Mute", "Goose"] + List<Str>.filled(59, "Wait"))
+  expect tab.is_visible("Your move, goose")
+  tab.click("Wait")
+  expect tab.is_visible("The bread has gone cold")
+  drawn = (pieces(tab), tab.screen())
+  wait(5s)
+  expect (pieces(tab), tab.screen()) == drawn
+  tab.click("Undo")
+  expect tab.is_visible("Your move, goose")
+}
