@@ -1,6 +1,6 @@
 // "Each side has 60 turns", as the page shows it.
 import test_tabs { BrowserTab, css, open_tab, wait }
-import ../screen { pieces, play }
+import ../screen { expect_only, pieces, play, shaded }
 
 with test_tabs
 
@@ -41,6 +41,7 @@ test "the goose's 60th wait is a draw, and Undo gives it that turn again" {
 
   tab.click("Undo")
   expect tab.is_visible("Your move, goose") and tab.count(css(".ending")) == 0
+  expect shaded(tab) == "A5:1 B4:1"
   tab.click("Step southwest")
   expect_draw(tab, "5 loaves")
 }
@@ -103,4 +104,40 @@ test "a goose that never leaves the pond draws, and the computer's baker stops" 
   expect (pieces(tab), tab.screen()) == drawn
   tab.click("Undo")
   expect tab.is_visible("Your move, goose")
+}
+
+const first_traps = "A5:1 A6:2 B4:1 B7:3 E1:5 E2:5"
+
+test "a trap is unshaded once the goose has too few turns for it" {
+  set_time_limit(2m)
+  tab = open_after_waits(55)
+  expect shaded(tab) == first_traps
+  for traps in ["A5:1 A6:2 B4:1 B7:3", "A5:1 A6:2 B4:1 B7:3", "A5:1 A6:2 B4:1", "A5:1 B4:1"] {
+    press_each(tab, "ss")
+    expect shaded(tab) == traps
+  }
+
+  press_each(tab, "s")
+  expect shaded(tab) == "A5:1 B4:1"
+}
+
+test "a move is red, and leaves him trapped, only if the catch would come in time" {
+  set_time_limit(2m)
+  (turns, red) = each((52, 3), (53, 2), (54, 0))
+  tab = open_after_waits(turns)
+  press_each(tab, "xszs")
+  expect pieces(tab) == "D2 A4"
+  moves = ["Step southwest", "Step southeast", "Step southeast and shut the gate"]
+  expect_only(tab, ".risky", moves[..red].map(move => ".risky[aria-label='{move}']"))
+  tab.click(moves[2])
+  expect tab.has_text(css(".verdict"), "Trapped!") == (red == 3)
+}
+
+test "while drawing, the goose has all 60 turns, and the chase keeps its own count" {
+  set_time_limit(2m)
+  tab = open_after_waits(59)
+  tab.click("Draw a village")
+  expect shaded(tab) == first_traps
+  tab.click("Chase")
+  expect shaded(tab) == "A5:1 B4:1"
 }

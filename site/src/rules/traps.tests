@@ -1,5 +1,5 @@
 import ./game { Position }
-import ./samples { MoveCount, hamlet, played, wandered }
+import ./samples { MoveCount, hamlet, played, waits, wandered }
 import ./village { Village }
 
 fn shaded(game: Game) -> List<(Int, Int)> {
@@ -88,6 +88,43 @@ test "in every position of the hamlet, the shading follows from the shading a mo
     expect traps[game.baker] == match game.turn {
       :goose => catches.min().map(turns => turns + 1)
       :baker => if outcomes.has(none) { none } else { catches.max() }
+    }
+  }
+}
+
+// The fewest turns in which the goose can force a catch, by playing out what's left of the game.
+fn catch_before_the_end(game: Game, edit known: Map<Game, Int?>) -> Int? {
+  if game.is_over() {
+    return if game.winner() == :goose { 0 } else { none }
+  }
+
+  if known.get(game) is some(turns) { return turns }
+  outcomes = game.moves()
+    .filter(move => move is :step(_) | :wait)
+    .map(move => catch_before_the_end(game.after(move), edit known))
+  catches = outcomes.filter_map(turns => turns)
+  turns = match game.turn {
+    :goose => catches.min().map(later => later + 1)
+    :baker => if outcomes.has(none) { none } else { catches.max() }
+  }
+
+  known[game] = turns
+  turns
+}
+
+test "through the hamlet's last turns, the shading and the red agree with playing to the end" {
+  set_time_limit(2m)
+  var known = Map<Game, Int?>()
+  _ = catch_before_the_end(played(hamlet(), waits(53) + [Move.step_and_shut(15)]), edit known)
+  _ = catch_before_the_end(played(hamlet(), waits(53)), edit known)
+  expect known.any((_, turns) => turns == 6) and known.any((_, turns) => turns is none)
+  for game in known.keys() {
+    expect shading(game)[game.baker] == catch_before_the_end(game, edit known)
+    if game.turn == :goose { continue }
+    for move in game.moves() {
+      turns = catch_before_the_end(game.after(move), edit known)
+      expect leaves_baker_trapped(game, move) == (turns is not none)
+      if move is :step(to) { expect shading(game)[to] == turns }
     }
   }
 }
