@@ -141,3 +141,16 @@ test "while drawing, the goose has all 60 turns, and the chase keeps its own cou
   tab.click("Chase")
   expect shaded(tab) == "A5:1 B4:1"
 }
+
+test "a hint says that no win was found once the round no longer fits" {
+  set_time_limit(2m)
+  tab = open_after_waits(40)
+  tab.click("Hint")
+  expect tab.is_visible("Hint: Step southeast.")
+  press_each(tab, "ss")
+  expect tab.count(css(".hinted")) == 0
+  tab.click("Hint")
+  expect tab.has_text(css(".latest"), "No win found from here.")
+  press_each(tab, "ss".repeat(9) + "?")
+  expect tab.has_text(css(".latest"), "No win found from here.")
+}
