@@ -18,7 +18,7 @@ test "the goose replies to a step, and the baker can't move meanwhile" {
   expect tab.count(css(".move")) == 0 and tab.is_disabled("Wait")
   wait(500ms)
   expect pieces(tab) == "C2 B4" and tab.is_visible("The goose went southwest.")
-  expect tab.texts(css(".turns")) == ["1"]
+  expect tab.texts(css(".turns")) == ["1 of 60"]
 }
 
 test "going back while the goose is thinking cancels its move" {
@@ -39,7 +39,7 @@ test "the computer opens when the person is the goose, and again after starting 
   tab = open_tab("/")
   for control in ["Goose", "Start over"] {
     play(tab, [control])
-    expect tab.is_visible("Your move, goose") and tab.texts(css(".turns")) == ["1"]
+    expect tab.is_visible("Your move, goose") and tab.texts(css(".turns")) == ["1 of 60"]
   }
 }
 
@@ -52,7 +52,7 @@ test "following the hints delivers every loaf, in par" {
     expect tab.count(css(".basket .gone")) == tab.count(css(".house.fed"))
   }
 
-  expect tab.texts(css(".turns, .par")) == ["20", "20"]
+  expect tab.texts(css(".turns, .par")) == ["20 of 60", "20"]
   expect tab.count(css(".house.fed")) == 5
   expect tab.texts(css(".verdict")) == ["The baker wins in 20 turns."]
   expect tab.is_visible("The whole village has its bread, right on par.")

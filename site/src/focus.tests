@@ -58,5 +58,5 @@ test "pressing Enter again too soon, or holding it, takes no second turn" {
     tab.key_repeat("enter")
   }
 
-  expect tab.is_visible("Your move, baker") and tab.texts(css(".turns")) == ["1"]
+  expect tab.is_visible("Your move, baker") and tab.texts(css(".turns")) == ["1 of 60"]
 }

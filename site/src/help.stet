@@ -4,6 +4,7 @@ import widgets/shortcuts
 import ./map/board { Trap }
 import ./map/streets { Gate }
 import ./play/keys
+import ./rules/game { turn_limit }
 
 pub view Legend() {
   <ul class="legend">
@@ -36,12 +37,16 @@ pub view Rules(on.close) {
       " wins by stepping onto his corner. In place of a step, it can honk any shut gate open, from anywhere."
     </p>
     <p>
-      <b>"Loops keep him safe."</b>
-      " He can circle four or more corners for ever, unless there's a shortcut across. Shutting a gate on the shortcut mends the loop, and a honk spoils it again."
+      <b>"Each side has {turn_limit} turns."</b>
+      " A step, a shut, a honk and a wait each use one. If the goose's last turn ends without a winner, the bread has gone cold and it's a draw."
+    </p>
+    <p>
+      <b>"Loops keep the baker safe."</b>
+      " He can circle four or more corners for as long as he likes, unless there's a shortcut across. Shutting a gate on the shortcut mends the loop, and a honk spoils it again."
     </p>
     <p>
       <b>"Shaded corners are traps"</b>
-      " with the gates as they stand, so a gate or a honk can change them. A move into one is marked in red."
+      " with the gates as they stand, so a gate or a honk can change them. A catch that would come after the goose's last turn doesn't count. A move into a trap is marked in red."
     </p>
     <p>
       <b>"Against the computer,"</b>

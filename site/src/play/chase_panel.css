@@ -29,9 +29,9 @@ h2 { font-size: 1.15rem; }
   grid-column: span 2;
   box-sizing: content-box;
   align-content: center;
-  min-height: 2lh;
+  min-height: 3lh;
   margin-top: 0.3rem;
-  padding: 0.5rem 0.7rem;
+  padding: 0.3rem 0.7rem;
   border-radius: var(--radius);
   background: light-dark(#e6f1d2, #2c3a20);
   font-size: 0.85rem;
@@ -41,6 +41,10 @@ h2 { font-size: 1.15rem; }
   background: #5b2a7a;
   color: #fff;
 }
+
+.verdict.drawn { background: var(--muted); }
+
+.countdown { display: block; }
 
 /* This matches the ring of a step into a trap. */
 .risky {

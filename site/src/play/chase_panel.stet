@@ -2,6 +2,7 @@
 import icons { Icon }
 import ../control { Control }
 import ../map/figures { Loaf, Portrait }
+import ../rules/game { turn_limit }
 import ../rules/traps { leaves_baker_trapped, shading }
 import ../rules/village { house_count }
 import ./bout { Bout, Side }
@@ -73,8 +74,13 @@ view Status(bout: Bout) {
         "Five houses want bread. Press a ring to step there."
       }
     </p>
-    <p class="verdict" class.trapped={@catch_in is not none or bout.game.winner() == :goose}>
+    <p
+      class="verdict"
+      class.trapped={@catch_in is not none or bout.game.winner() == :goose}
+      class.drawn={bout.game.is_draw()}
+    >
       {commentary.verdict(bout, @catch_in)}
+      if commentary.countdown(bout.game) is some(words) { " " <b class="countdown">{words}</b> }
     </p>
   </div>
 }
@@ -98,7 +104,7 @@ view Tally(bout: Bout) {
         </svg>
       </dd>
     </div>
-    <div><dt>"Turns"</dt><dd class="turns">"{bout.game.turns_taken(:baker)}"</dd></div>
+    <div><dt>"Turns"</dt><dd class="turns">"{bout.game.turns_taken(:baker)} of {turn_limit}"</dd></div>
     if bout.side == :baker {
       <div><dt>"Par"</dt><dd class="par">{chase.par.map(turns => "{turns}") else "–"}</dd></div>
     }

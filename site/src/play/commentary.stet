@@ -11,6 +11,9 @@ const landmark_names = [
 // What a screen reader says of a move that's marked in red.
 pub const caution = "This leaves the baker trapped."
 
+// The goose's turns are counted down once the baker has taken this many.
+const countdown_start = 50
+
 const cold_bread = "The bread has gone cold"
 
 pub fn landmark_name(landmark: Landmark) -> Str { landmark_names[landmark] }
@@ -36,6 +39,11 @@ pub fn verdict(bout: Bout, catch_in: Int?) -> Text {
 
   turns = catch_in else return "With the gates as they stand, the baker can get away."
   "Trapped! With the gates as they stand, the goose can catch him in {turns.with_noun("turn", "turns")}."
+}
+
+pub fn countdown(game: Game) -> Text? {
+  if game.is_over() or game.turns_taken(:baker) < countdown_start { return none }
+  "The goose has {game.turns_left(:goose).with_noun("turn", "turns")} left."
 }
 
 // The last word on a bout that has ended. Par only counts against the computer's goose.

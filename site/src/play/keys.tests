@@ -96,7 +96,7 @@ test "Wait still has the focus when the computer has replied" {
   wait(500ms)
   expect tab.is_visible("The goose went southwest.") and tab.is_focused("Wait")
   tab.press("enter")
-  expect tab.texts(css(".turns")) == ["2"]
+  expect tab.texts(css(".turns")) == ["2 of 60"]
 }
 
 test "holding Enter on Wait doesn't take the goose's turn too" {

@@ -26,8 +26,9 @@ fn expect_draw(tab: BrowserTab, loaves: Str) {
   words = "It's a draw, with {loaves} left."
   expect tab.texts(css(".news h2, .verdict")) == ["The bread has gone cold", words]
   expect tab.texts(css(".ending p")) == ["The bread has gone cold. {words}"]
-  expect portraits(tab) == ["loaf", "loaf"]
+  expect portraits(tab) == ["loaf", "loaf"] and tab.texts(css(".turns")) == ["60 of 60"]
   expect tab.count(css("[data-trap], .move, .risky, .trapped, .honk")) == 0
+  expect tab.count(css(".verdict.drawn")) == 1
   expect tab.is_disabled("Wait") and tab.is_disabled("Hint")
 }
 
@@ -153,4 +154,42 @@ test "a hint says that no win was found once the round no longer fits" {
   expect tab.has_text(css(".latest"), "No win found from here.")
   press_each(tab, "ss".repeat(9) + "?")
   expect tab.has_text(css(".latest"), "No win found from here.")
+}
+
+fn clock(tab: BrowserTab) -> List<Text> { tab.texts(css("[role=status] .countdown, .turns")) }
+
+test "the status counts the goose's turns down from the baker's 50th" {
+  set_time_limit(2m)
+  tab = open_after_waits(49)
+  expect clock(tab) == ["49 of 60"]
+  press_each(tab, "s")
+  expect clock(tab) == ["The goose has 11 turns left.", "50 of 60"]
+  press_each(tab, "s")
+  expect clock(tab) == ["The goose has 10 turns left.", "50 of 60"]
+  press_each(tab, "ss".repeat(9) + "s")
+  expect clock(tab) == ["The goose has 1 turn left.", "60 of 60"]
+}
+
+test "whatever starts the chase over gives back all 60 turns" {
+  set_time_limit(2m)
+  tab = open_after_waits(60)
+  match each("Start over", "Play again", "Baker", "edit") {
+    "edit" => {
+      play(tab, ["Draw a village", "Gate"])
+      tab.press_in("Street A4-A5", "enter")
+      play(tab, ["Chase"])
+    }
+    control => tab.click(control)
+  }
+
+  expect clock(tab) == ["0 of 60"] and shaded(tab) == first_traps
+}
+
+test "the countdown doesn't move the buttons, even beside a warning" {
+  set_time_limit(2m)
+  tab = open_after_waits(49)
+  top = tab.bounding_box("Wait").y
+  press_each(tab, "xszsz")
+  expect tab.has_text(css(".verdict"), "Trapped!") and tab.count(css(".countdown")) == 1
+  expect tab.bounding_box("Wait").y == top
 }

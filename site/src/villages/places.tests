@@ -14,7 +14,7 @@ test "a new village starts a new game, and is still there after a reload" {
   tab.click("New village")
   wait(1s)
   second = shaded(tab)
-  expect second != first and tab.texts(css(".turns")) == ["0"]
+  expect second != first and tab.texts(css(".turns")) == ["0 of 60"]
   tab.reload()
   expect shaded(tab) == second
 }
