@@ -1,6 +1,6 @@
 # The Goose and the Baker
 
-A chase through village lanes. The baker has five loaves to deliver, and the goose only has to catch him. He shuts gates to keep his escape loops, and it honks them open. After every move the page solves the chase, and shades the corners that have become traps.
+A chase through village lanes. The baker has five loaves to deliver in 60 turns, and the goose only has to catch him. He shuts gates to keep his escape loops, and it honks them open. After every move the page solves the chase, and shades the corners that have become traps.
 
 It's written in Stet, whose pages are experimental. It has been tried only in Chromium.
 
@@ -24,18 +24,19 @@ It's written in Stet, whose pages are experimental. It has been tried only in Ch
 |-|-|-|
 | Nobody passes a shut gate. | A piece only ever moves along one street, which has no gate or an open one. A gate changes only when the baker shuts it behind him, or the goose spends its turn honking. | That the controls make the move that they name, and each gate is drawn as it stands. |
 | Each house accepts exactly one loaf. | A loaf leaves the basket just when he first reaches a house, and the basket always has one for each house that's still waiting. | That the right house is drawn as fed. |
-| A corner is shaded only when the goose can force a catch with the gates as they stand. | For any village and position, the shading marks all such corners and no others, each with the fewest turns. Working it out always finishes, and never panics. | That its answer is what's drawn. |
+| A corner is shaded just when the goose can force a catch there, with the gates as they stand, in the turns that it has left. | For any village and game, the shading marks all such corners and no others, each with the fewest turns. No number runs past the goose's 60th turn, and nothing is shaded once the chase is over. Working it out always finishes, and never panics. | That its answer is what's drawn. |
 | Editing a street clears and recomputes all shading. | A tool changes only the lanes that it's used on. Moving a landmark changes no street, and moves no other landmark but one that it changes places with. | The rule itself. Shading is never stored, but derived from the game on show, which while drawing is a new game in that village. Also which lanes a stroke touches, and the drawing's undo. |
 | They take turns, from the bakery and the pond. | A game starts in the village that it was given, with the baker at the bakery and to move, five loaves, and the goose at the pond. Claims say just when a step, a shut, a honk and a wait are allowed, and the list of moves has all of those and no others. | That there's a ring or a button for each listed move, and that a person can't move for the computer. |
 | The baker must deliver five loaves, and the goose only has to catch him. | The goose has won just when they share a corner, and the baker just when every house is fed. They can't both win, nobody loses by their own move, and no move is allowed afterward. | What the page says of the ending. |
-| Undo takes back a person's last move, and the computer's reply. | A bout's history is always a run of allowed moves from a new game. Undo puts back the whole game as it stood before that move, with its gates and loaves. Neither playing nor undoing changes the village that the bout began in. | Which roles a person plays, and that starting over, changing sides and editing all begin from that village. |
-| A move into a trap is marked in red. | A move of the baker's is picked out just when the goose could then force a catch, with the gates as he leaves them. None of the goose's is. | That those are the ones whose ring, or Wait button, is marked. |
+| Every chase ends in exactly one of a delivery of all five loaves, a catch or a draw, and nobody gets a 61st turn. | A game starts with no turns taken, each move uses one of the mover's, and neither side can have taken more than 60. It's a draw just when the goose has had its 60th and nobody has won. Until one of the three endings, whoever is to move has a turn left and may wait, and after it no move is allowed. | The tally, the countdown, that the computer stops, and that a draw shows no winner and has no tune. |
+| Undo takes back a person's last move, and the computer's reply. | A bout's history is always a run of allowed moves from a new game. Undo puts back the whole game as it stood before that move, with its gates, loaves and turns. Neither playing nor undoing changes the village that the bout began in. | Which roles a person plays, and that starting over, changing sides and editing all begin from that village. |
+| A move into a trap is marked in red. | A move of the baker's is picked out just when the goose could then force a catch in time, with the gates as he leaves them. None of the goose's is. | That those are the ones whose ring, or Wait button, is marked. |
 
 The proofs stop at the page's vars and views. Page tests cover those by reading the whole map back, and comparing it with the proved rules: its shading, streets, gates, houses, pond and pieces. They do that in villages that fill the grid, after each kind of edit, in the middle of a stroke, and at each step of random runs of edits and of moves, whose seeds are fixed.
 
-"Force a catch" is defined in [pursuit.stet](site/src/rules/pursuit.stet), and the proofs take that definition as given. Two tests check it against the game's own moves. One plays random games out three turns deep. The other visits every position of a nine-corner village, and sees that its shading follows from the shading a move later.
+"Force a catch" is defined in [pursuit.stet](site/src/rules/pursuit.stet), and the proofs take that definition as given. Three tests check it against the game's own moves. One plays random games out three turns deep. Another visits every position of a nine-corner village, and sees that its shading follows from the shading a move later. The third plays that village's last seven turns out to the end.
 
-Any move that the computer picks is proved to be allowed. How well it plays is only tested, as are hints, par, the generator, links, the saved drawing and the warning that something is cut off. `Game.after` checks at run time that the move that it looks ahead to is allowed. Nothing checks how the sounds sound, the colors that the style sheets give, or how long the solver may take.
+Any move that the computer picks is proved to be allowed. How well it plays is only tested, as are hints and whether their rounds fit, par, the generator, links, the address, the focus, the saved drawing and the warning that something is cut off. `Game.after` checks at run time that the move that it looks ahead to is allowed. Nothing checks how the sounds sound, the colors that the style sheets give, or how long the solver may take.
 
 ## Where the brief was silent
 
