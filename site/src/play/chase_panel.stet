@@ -104,7 +104,9 @@ view Tally(bout: Bout) {
         </svg>
       </dd>
     </div>
-    <div><dt>"Turns"</dt><dd class="turns">"{bout.game.turns_taken(:baker)} of {turn_limit}"</dd></div>
+    <div>
+      <dt>"Turns"</dt><dd class="turns">"{bout.game.turns_taken(:baker)} of {turn_limit}"</dd>
+    </div>
     if bout.side == :baker {
       <div><dt>"Par"</dt><dd class="par">{chase.par.map(turns => "{turns}") else "–"}</dd></div>
     }
