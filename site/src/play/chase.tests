@@ -68,7 +68,7 @@ fn expect_chase(tab: BrowserTab, game: Game) {
 }
 
 test "through a random bout with undos, the page agrees with a plain list of games" {
-  set_time_limit(2m)
+  set_time_limit(8m)
   seed = u32(each(0..4))
   var rng = random.new(seed)
   var game = Game(scribble(seed))

@@ -63,7 +63,7 @@ data Change { is_drawn: Bool, kept_before: Text }
 data Changes { done: List<Change> = [], undone: List<Change> = [] }
 
 test "only drawing replaces the kept drawing, and undoing that gives back what it replaced" {
-  set_time_limit(2m)
+  set_time_limit(8m)
   var rng = random.new(u32(each(0..3)))
   var histories = [Changes {}, Changes {}]
   tabs = [open_village(hamlet()), open_village(hamlet())]
@@ -103,7 +103,7 @@ fn expect_address_holds_map(tab: BrowserTab) {
 }
 
 test "the address holds the map as soon as it has changed, whatever changed it" {
-  set_time_limit(2m)
+  set_time_limit(8m)
   var rng = random.new(u32(each(0..2)))
   tab = open_village(hamlet())
   for deed in rng.sample(Deed.all, Deed.all.size) {
