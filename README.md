@@ -11,10 +11,12 @@ It's written in Stet, whose pages are experimental. It has been tried only in Ch
 ## Playing
 
 - Play the baker or the goose against the computer, or both with a friend. Press a ring to step. Press a gate to go through and shut it, or to honk it open. "How to play" lists the keys. A button keeps the focus while it can't be pressed, as Wait does through the computer's turn, and a held Enter presses it only once.
-- Each side has 60 turns, and a step, a shut, a honk and a wait each use one. If the goose's 60th ends without a winner, the bread has gone cold and it's a draw. Undo gives turns back. The tally counts the baker's, and from his 50th until the end the status counts down the goose's.
-- The number on a shaded corner is the fewest turns that the goose would need to catch him there. A corner isn't shaded, nor a move red, if the goose hasn't that many left. While you draw, it has all 60.
-- A hint offers the baker a winning round only if it fits in the turns that he has left.
-- **New village** makes up a map on which the computer's goose can be beaten. That can hold the page up for a second or more. Par is the shortest round that a limited search found, so you may beat it. In a drawing with dozens of gates, par or a hint can take two seconds.
+- The baker starts each chase with one crust. He may spend a turn tossing it to a corner one or two streets away, by a way with no shut gate. It may pass over the goose, but can't land on either of them. It stays there until it's eaten, and never feeds a house.
+- The goose is lured whenever it could walk to the tossed crust. It can't then wait or honk, and has to step along a shortest way there, unless it catches a baker who's a step away. If it starts its turn on the crust it can only eat, and after that it's free.
+- Each side has 60 turns, and a step, a shut, a toss, a honk, a meal and a wait each use one. If the goose's 60th ends without a winner, the bread has gone cold and it's a draw. Undo gives turns back. The tally counts the baker's, and from his 50th until the end the status counts down the goose's.
+- The number on a shaded corner is the fewest turns that the goose would need to catch him there. A corner isn't shaded, nor a move red, if the goose hasn't that many left. While you draw, it has all 60. The number counts on a crust that's on the ground, with the turn that it takes to eat, and not on one in the basket.
+- A hint offers the baker a winning round only if it fits in the turns that he has left, and one with a toss only if it finds none without.
+- **New village** makes up a map on which the computer's goose can be beaten. That can hold the page up for a second or more. Par is the shortest round without the crust that a limited search found, so you may beat it. A win after a toss isn't compared with it. In a drawing with dozens of gates, par or a hint can take two seconds.
 - **Draw a village** lets you lay streets, hang gates and move the houses, while the traps follow. The address holds the whole map, so a link shares it. The browser keeps your last drawing, but not a game in progress. Any edit replaces that drawing, and undoing the edit brings it back, unless another tab has saved one since.
 - The address changes with the map, so a reload keeps the map however soon it comes. The exception is a burst, since browsers limit how often an address may change. After about 50 changes in 10 seconds, the address is up to half a second behind until the burst eases. Each street of a stroke can count as a change.
 
@@ -43,7 +45,7 @@ Any move that the computer picks is proved to be allowed. How well it plays is o
 - The baker moves first. Either player may wait, since a baker who has shut himself in has no step. He can't open a gate, or walk into the goose.
 - A honk opens any one gate, however far away.
 - A corner is judged as if the baker had just stepped onto it. On his own turn, the corner that he's on is shaded only if no step saves him.
-- "With the gates as they stand" means that nobody shuts a gate or honks from then on. So a gate may save him from a shaded corner, and a honk may trap him on a clear one.
+- "With the gates as they stand" means that nobody shuts a gate, honks or tosses from then on. So a gate may save him from a shaded corner, and a honk may trap him on a clear one.
 - The fifth loaf wins at once, and the solver knows it. A dead end with the last house in it isn't a trap.
 - A person who sits the goose on a doorstep, or beside the only way to one, can hold out for a draw. The computer's goose always chases.
 - A draw is silent. A honk on the goose's last turn opens its gate, but isn't heard or shown over the map, since that's how the goose celebrates a catch.
