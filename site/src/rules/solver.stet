@@ -1,4 +1,5 @@
-// Solves the chase for one arrangement of the gates, by working backward from the catch.
+// Solves the chase for one arrangement of the gates, with no crust on the ground, by working
+// backward from the catch.
 //
 // Round n holds every position from which the goose, moving next, can force a catch within n turns.
 // Each round follows from the last, and once a round adds nothing, no later one could.
@@ -14,7 +15,11 @@ part solver_lemmas
 // The goose's winning corners, by who has been fed and then by where the baker is.
 type Round = List<List<CornerSet>>
 
-pub type Solution { pub readonly village: Village, survey: Survey, rounds: List<Round> }
+pub type Solution {
+  pub readonly village: Village,
+  pub readonly survey: Survey,
+  rounds: List<Round>,
+}
   claim @survey.describes(@village) and @rounds.size > 0
   claim every turns in 0..@rounds.size { is_round(@rounds[turns], @village, turns) }
   claim has_settled(@village, @rounds.size - 1)
@@ -26,7 +31,7 @@ spec fn is_round(round: [List<CornerSet>], village: Village, turns: Int) -> Bool
 spec fn is_layer(layer: [CornerSet], village: Village, fed: Fed, turns: Int) -> Bool {
   layer.size == corner_count and every baker: Corner {
     every goose: Corner {
-      layer[baker].has(goose) == goose_can_force(village, fed, baker, goose, turns)
+      layer[baker].has(goose) == goose_can_force(village, none, fed, baker, goose, turns)
     }
   }
 }
@@ -36,8 +41,8 @@ spec fn wins_no_more(village: Village, turns: Int, limit: Int) -> Bool {
   every fed: Fed {
     every baker: Corner {
       every goose: Corner {
-        if goose_can_force(village, fed, baker, goose, turns) {
-          goose_can_force(village, fed, baker, goose, limit)
+        if goose_can_force(village, none, fed, baker, goose, turns) {
+          goose_can_force(village, none, fed, baker, goose, limit)
         }
       }
     }
@@ -96,7 +101,7 @@ fn winning_corners(
 ) -> CornerSet {
   proved require turns >= 0 and survey.describes(village) and is_round(last, village, turns)
   claim every goose: Corner {
-    result.has(goose) == goose_can_force(village, fed, baker, goose, turns + 1)
+    result.has(goose) == goose_can_force(village, none, fed, baker, goose, turns + 1)
   }
 
   if fed == everybody { return CornerSet.empty() }
@@ -114,7 +119,7 @@ fn cornering_corners(
 ) -> CornerSet {
   proved require turns >= 0 and survey.describes(village) and is_round(last, village, turns)
   claim every goose: Corner {
-    result.has(goose) == baker_is_cornered(village, fed, baker, goose, turns)
+    result.has(goose) == baker_is_cornered(village, none, fed, baker, goose, turns)
   }
 
   var corners = CornerSet.full()
@@ -123,7 +128,7 @@ fn cornering_corners(
     invariant every goose: Corner {
       corners.has(goose) == every tried in exits[..at] {
         tried == goose
-          or goose_can_force(village, after_visit(village, fed, tried), tried, goose, turns)
+          or goose_can_force(village, none, after_visit(village, fed, tried), tried, goose, turns)
       }
     }
 
@@ -147,9 +152,9 @@ fn within_a_step_of(survey: Survey, targets: CornerSet) -> CornerSet {
 
 // The fewest turns in which the goose, moving next, can force a catch. It's none if it never can.
 pub fn Solution.turns_to_catch(self, fed: Fed, baker: Corner, goose: Corner) -> Int? {
-  claim if result is some(turns) { goose_can_force(@village, fed, baker, goose, turns) }
+  claim if result is some(turns) { goose_can_force(@village, none, fed, baker, goose, turns) }
   claim every turns: Size {
-    if goose_can_force(@village, fed, baker, goose, turns) {
+    if goose_can_force(@village, none, fed, baker, goose, turns) {
       result is some(fewest) and fewest <= turns
     }
   }
@@ -160,9 +165,9 @@ pub fn Solution.turns_to_catch(self, fed: Fed, baker: Corner, goose: Corner) -> 
 
 // The same, when it's the baker who moves next.
 pub fn Solution.turns_left(self, fed: Fed, baker: Corner, goose: Corner) -> Int? {
-  claim if result is some(turns) { baker_is_cornered(@village, fed, baker, goose, turns) }
+  claim if result is some(turns) { baker_is_cornered(@village, none, fed, baker, goose, turns) }
   claim every turns: Size {
-    if baker_is_cornered(@village, fed, baker, goose, turns) {
+    if baker_is_cornered(@village, none, fed, baker, goose, turns) {
       result is some(fewest) and fewest <= turns
     }
   }

@@ -29,8 +29,8 @@ spec fn corners_no_more(village: Village, turns: Int, limit: Int) -> Bool {
   every fed: Fed {
     every baker: Corner {
       every goose: Corner {
-        if baker_is_cornered(village, fed, baker, goose, turns) {
-          baker_is_cornered(village, fed, baker, goose, limit)
+        if baker_is_cornered(village, none, fed, baker, goose, turns) {
+          baker_is_cornered(village, none, fed, baker, goose, limit)
         }
       }
     }
@@ -54,6 +54,16 @@ proof fn an_extra_turn_loses_nothing(village: Village, turns: Int) {
   claim wins_no_more(village, turns, turns + 1) and corners_no_more(village, turns, turns + 1)
 
   if turns > 0 { an_extra_turn_loses_nothing(village, turns - 1) }
+}
+
+pub proof fn more_turns_lose_nothing(village: Village, few: Int, many: Int) {
+  require 0 <= few <= many
+  claim wins_no_more(village, few, many)
+
+  if few < many {
+    more_turns_lose_nothing(village, few, many - 1)
+    an_extra_turn_loses_nothing(village, many - 1)
+  }
 }
 
 proof fn a_new_layer_takes_room(last: [CornerSet], next: [CornerSet]) {

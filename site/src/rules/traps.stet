@@ -12,11 +12,12 @@ import ./solver { Solution, solve }
 pub spec fn is_trap(game: Game, corner: Corner, turns: Int) -> Bool {
   if game.is_over() or corner == game.goose or turns > game.turns_left(:goose) { return false }
   if corner == game.baker and game.turn == :baker {
-    return baker_is_cornered(game.village, game.fed, corner, game.goose, turns)
+    return baker_is_cornered(game.village, none, game.fed, corner, game.goose, turns)
   }
 
   goose_can_force(
     game.village,
+    none,
     after_visit(game.village, game.fed, corner),
     corner,
     game.goose,
@@ -88,6 +89,6 @@ pub fn leaves_baker_trapped(game: Game, move: Move) -> Bool {
 spec fn is_lost(game: Game) -> Bool {
   any turns: Size {
     turns <= game.turns_left(:goose)
-      and goose_can_force(game.village, game.fed, game.baker, game.goose, turns)
+      and goose_can_force(game.village, none, game.fed, game.baker, game.goose, turns)
   }
 }
