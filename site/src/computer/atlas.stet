@@ -3,6 +3,7 @@
 import ../rules/game { Game }
 import ../rules/grid
 import ../rules/solver { Solution, solve }
+import ../rules/timetable { Timetable }
 import ../rules/village { Village }
 import ./routes { distances }
 
@@ -15,7 +16,7 @@ pub type Atlas { charts: Map<Village, Chart> }
 
 // How things stand for the baker, given whose turn it is.
 pub data Outlook {
-  // The turns in which the goose can force a catch, with the gates as they stand.
+  // The turns in which the goose can force a catch, with the gates and the crust as they stand.
   catch_in: Int?,
   // The turns that the goose would take to reach him if he stood still.
   lead: Int,
@@ -39,10 +40,20 @@ fn Chart.new(village: Village) -> Chart {
 }
 
 fn Chart.outlook(self, game: Game) -> Outlook {
-  catch_in = match game.turn {
+  Outlook { catch_in: @catch_in(game), lead: @goose_distances[game.goose][game.baker] }
+}
+
+fn Chart.catch_in(self, game: Game) -> Int? {
+  if game.is_lured() {
+    timetable = Timetable(@solution, game.crust_corner(), game.goose)
+    return match game.turn {
+      :baker => timetable.turns_left(game.fed, game.baker)
+      :goose => timetable.turns_to_catch(game.fed, game.baker)
+    }
+  }
+
+  match game.turn {
     :baker => @solution.turns_left(game.fed, game.baker, game.goose)
     :goose => @solution.turns_to_catch(game.fed, game.baker, game.goose)
   }
-
-  Outlook { catch_in, lead: @goose_distances[game.goose][game.baker] }
 }

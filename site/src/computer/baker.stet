@@ -25,7 +25,7 @@ pub fn choose(game: Game, idle_turns: Size, edit atlas: Atlas) -> Move {
   // A move that was refused would leave the person waiting for ever.
   claim game.allows(result)
 
-  best = game.moves().min_by(move => {
+  best = game.moves().filter(move => move is not :toss(_)).min_by(move => {
     next = game.after(move)
     outlook = atlas.outlook(next)
     fright = outlook.catch_in.map(turns => max(0, foresight(idle_turns) + 1 - turns)) else 0

@@ -11,10 +11,14 @@ pub fn choose(game: Game, edit atlas: Atlas) -> Move {
   // A move that was refused would leave the person waiting for ever.
   claim game.allows(result)
 
-  best = game.moves().min_by(move => {
+  // A lured goose often has no choice, and weighing its moves takes longer.
+  moves = game.moves()
+  if moves is [only] { return only }
+
+  best = moves.min_by(move => {
     outlook = atlas.outlook(game.after(move))
     (outlook.catch_in else unreachable, outlook.lead)
   })
 
-  best else panic("waiting is always allowed")
+  best else panic("there's always a move")
 }

@@ -40,7 +40,7 @@ pub fn winning_moves(game: Game) -> List<Move>? {
 
 // Each move that the baker survives, with the goose's reply played.
 fn Line.continuations(self, edit atlas: Atlas) -> List<Line> {
-  @game.moves().filter_map(move => {
+  @game.moves().filter(move => move is not :toss(_)).filter_map(move => {
     game = after_reply(@game, move, edit atlas)
     if game.winner() == :goose { none } else { Line { game, moves: @moves + [move] } }
   })

@@ -35,6 +35,13 @@ test "idle turns count from the last delivery" {
   expect bout_after(:both, [:step(8), :wait, :step(14), :wait, :step(8)]).idle_turns() == 2
 }
 
+test "undo gives back a meal, and then a toss" {
+  moves: List<Move> = [:toss(16), :step(16), :wait, :eat]
+  expect bout_after(:both, moves).game.crust == :eaten
+  expect undone(:both, moves).game.crust == :on_ground(16)
+  expect undone(:baker, moves[..2]).game.crust == :in_basket
+}
+
 test "undo opens the gate again, and puts the loaf back in the basket" {
   moves: List<Move> = [:step_and_shut(15), :wait, :step(8)]
   expect bout_after(:both, moves).village() == hamlet()

@@ -26,7 +26,9 @@ fn control_for(game: Game, move: Move) -> Text {
     :step(to) if to == game.baker => "Catch the baker"
     :step(to) => "Step {heading(game.mover(), to).0}"
     :step_and_shut(to) => "Step {heading(game.mover(), to).0} and shut the gate"
+    :toss(to) => "Toss the crust to {grid.name(to)}"
     :honk(lane) => "Honk open the gate at {lane.name()}"
+    :eat => "Eat"
     :wait => "Wait"
   }
 }
@@ -40,11 +42,14 @@ fn make_move(tab: BrowserTab, game: Game, move: Move, by_key: Bool) {
   }
 }
 
+// The page has no control for a toss yet.
+fn offered(game: Game) -> List<Move> { game.moves().filter(move => move is not :toss(_)) }
+
 fn expect_chase(tab: BrowserTab, game: Game) {
   expect_map(tab, game)
   expect tab.count(css(".basket .gone")) == 5 - game.loaves
 
-  rings = game.moves().filter(move => move != :wait).map(move => {
+  rings = offered(game).filter(move => move != :wait).map(move => {
     color = if leaves_baker_trapped(game, move) { ".risky" } else { ":not(.risky)" }
     ".move{color}[aria-label='{control_for(game, move)}']"
   })
@@ -52,8 +57,8 @@ fn expect_chase(tab: BrowserTab, game: Game) {
   expect_only(tab, ".move", rings)
 
   // Whatever kind of control a move has, it warns of a trap just when there is one.
-  risky = game.moves().filter(move => leaves_baker_trapped(game, move))
-  warned = game.moves()
+  risky = offered(game).filter(move => leaves_baker_trapped(game, move))
+  warned = offered(game)
     .filter(move => tab.attribute(control_for(game, move), "aria-description") is not none)
   expect warned == risky
   expect tab.count(css(".risky")) == risky.size
@@ -83,7 +88,7 @@ test "through a random bout with undos, the page agrees with a plain list of gam
     } else {
       // A scribble has many shut gates, and the goose would do little else but honk at them.
       may_honk = rng.below(3) == 0
-      move = rng.choice(game.moves().filter(it => may_honk or it is not :honk(_)))
+      move = rng.choice(offered(game).filter(it => may_honk or it is not :honk(_)))
         else panic("waiting is allowed")
       make_move(tab, game, move, by_key: rng.below(2) == 0)
       earlier.push(game)

@@ -70,7 +70,9 @@ pub fn label(game: Game, move: Move) -> Text {
     :step(to) if to == game.baker => "Catch the baker"
     :step(to) => "Step {heading(game, to)}"
     :step_and_shut(to) => "Step {heading(game, to)} and shut the gate"
+    :toss(to) => "Toss the crust to {grid.name(to)}"
     :honk(lane) => "Honk open the gate at {lane.name()}"
+    :eat => "Eat"
     :wait => "Wait"
   }
 }
@@ -81,7 +83,9 @@ pub fn report(turn: Turn) -> Text {
     :step(to) if to == game.baker => "pounced"
     :step(to) => "went {heading(game, to)}"
     :step_and_shut(_) => "shut a gate behind him"
+    :toss(to) => "tossed the crust to {grid.name(to)}"
     :honk(_) => "honked a gate open"
+    :eat => "ate the crust"
     :wait => "waited"
   }
 

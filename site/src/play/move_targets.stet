@@ -35,6 +35,6 @@ fn place(game: Game, move: Move) -> Point? {
     :step(to) => position(to)
     :step_and_shut(to) => position(game.baker).toward(position(to), 0.5)
     :honk(lane) => middle(lane)
-    :wait => none
+    :toss(_) | :eat | :wait => none
   }
 }

@@ -1,13 +1,15 @@
 // The rules of the chase. Only `Game.play` can change a game.
 import ./deliveries { Fed, after_visit, hungry_count, is_fed }
 import ./grid { Corner, Lane, lane_between }
+import ./trail { Trail, can_reach, is_a_step_nearer }
 import ./village { House, Village, bakery, house_count, pond }
 
 // Each side has this many turns.
 pub const turn_limit = 60
 
 pub type Role = baker | goose
-pub type Move = step(Corner) | step_and_shut(Corner) | honk(Lane) | wait
+pub type Move = step(Corner) | step_and_shut(Corner) | toss(Corner) | honk(Lane) | eat | wait
+pub type Crust = in_basket | on_ground(Corner) | eaten
 
 pub type Game {
   // The village has its gates as they stand now.
@@ -17,6 +19,7 @@ pub type Game {
   pub readonly turn: Role = :baker,
   pub readonly fed: Fed = deliveries.nobody,
   pub readonly loaves: Int = house_count,
+  pub readonly crust: Crust = :in_basket,
   baker_turns: Size = 0,
   goose_turns: Size = 0,
 }
@@ -32,20 +35,35 @@ pub type Game {
   claim @baker != @goose or @loaves > 0
 
 // How a game stands, however many turns it took to get there.
-pub data Position { village: Village, baker: Corner, goose: Corner, turn: Role, fed: Fed }
+pub data Position {
+  village: Village,
+  baker: Corner,
+  goose: Corner,
+  turn: Role,
+  fed: Fed,
+  crust: Crust,
+}
 
 pub fn Game.new(village: Village) -> Game {
   claim identical(result.village, village)
   claim result.baker == village.sites[bakery] and result.goose == village.sites[pond]
   claim result.turn == :baker and not result.is_over()
   claim result.loaves == 5 and every house: House { not is_fed(result.fed, house) }
+  claim result.crust == :in_basket
   claim every role: Role { result.turns_taken(role) == 0 }
 
   Game { village, baker: village.sites[bakery], goose: village.sites[pond] }
 }
 
 pub fn Game.position(self) -> Position {
-  Position { village: @village, baker: @baker, goose: @goose, turn: @turn, fed: @fed }
+  Position {
+    village: @village,
+    baker: @baker,
+    goose: @goose,
+    turn: @turn,
+    fed: @fed,
+    crust: @crust,
+  }
 }
 
 pub fn Game.turns_taken(self, role: Role) -> Size {
@@ -93,13 +111,62 @@ pub fn Game.mover(self) -> Corner {
   if @turn == :baker { @baker } else { @goose }
 }
 
+// The corner that the crust lies on, if it's on the ground.
+pub fn Game.crust_corner(self) -> Corner? {
+  claim every corner: Corner { (result == corner) == (@crust == :on_ground(corner)) }
+
+  if @crust is :on_ground(corner) { corner } else { none }
+}
+
+// Whether the goose could walk to the crust, with the gates as they stand.
+pub fn Game.is_lured(self) -> Bool {
+  claim result == (@crust is :on_ground(crust) and can_reach(@village, @goose, crust))
+
+  @crust is :on_ground(crust) and Trail(@village, crust).steps_from(@goose) is not none
+}
+
+// Whether the crust leaves the goose free to take this street.
+fn Game.lets_goose_step(self, to: Corner) -> Bool {
+  :on_ground(crust) = @crust else return true
+  if crust == @goose { return false }
+  trail = Trail(@village, crust)
+  to == @baker or trail.steps_from(@goose) is none or trail.leads(@goose, to)
+}
+
 pub fn Game.allows(self, move: Move) -> Bool {
   // Nothing is allowed once the game is over.
   claim if @is_over() { not result }
 
+  spec is_free = @turn == :baker or not @is_lured()
+
   // The steps that are allowed are just the ones that the solver considers.
-  claim if not @is_over() and move is :step(to) {
+  claim if not @is_over() and is_free and move is :step(to) {
     result == (to != @mover() and to != @goose and @village.is_within_a_step(@mover(), to))
+  }
+
+  // A lured goose may take any shortest way to the crust, or catch a baker who's a step away, until
+  // it's on the crust.
+  claim if not @is_over() and not is_free and move is :step(to) and @crust is :on_ground(crust) {
+    result
+      == (@goose != crust
+        and (is_a_step_nearer(@village, @goose, to, crust)
+          or (to == @baker and @village.is_within_a_step(@goose, to))))
+  }
+
+  // Only the baker tosses, and only once. The crust goes one or two streets, past no shut gate, and
+  // lands on neither of them.
+  claim if not @is_over() and move is :toss(to) {
+    result
+      == (@turn == :baker
+        and @crust == :in_basket
+        and to != @baker
+        and to != @goose
+        and @village.is_within_two_steps(@baker, to))
+  }
+
+  // Only the goose eats, when it starts its turn on the crust.
+  claim if not @is_over() and move == :eat {
+    result == (@turn == :goose and @crust == :on_ground(@goose))
   }
 
   // Only the baker shuts a gate, by going through an open one that the goose isn't behind.
@@ -108,21 +175,29 @@ pub fn Game.allows(self, move: Move) -> Bool {
       == (@turn == :baker and to != @goose and @village.street_between(@baker, to) == :open_gate)
   }
 
-  // Only the goose honks, at any gate that's shut, however far away.
+  // Only the goose honks, at any gate that's shut, however far away, unless it's lured.
   claim if not @is_over() and move is :honk(lane) {
-    result == (@turn == :goose and @village.street(lane) == :shut_gate)
+    result == (@turn == :goose and is_free and @village.street(lane) == :shut_gate)
   }
 
-  // Either of them may wait, so nobody is ever left without a move.
-  claim if not @is_over() and move == :wait { result }
+  // Anyone but a lured goose may wait.
+  claim if not @is_over() and move == :wait { result == is_free }
 
   if @is_over() { return false }
   match move {
-    :step(to) => to != @goose and @village.street_between(@mover(), to).is_passable
+    :step(to) => to != @goose
+      and @village.street_between(@mover(), to).is_passable
+      and (@turn == :baker or @lets_goose_step(to))
     :step_and_shut(to) =>
       @turn == :baker and to != @goose and @village.street_between(@baker, to) == :open_gate
-    :honk(lane) => @turn == :goose and @village.street(lane) == :shut_gate
-    :wait => true
+    :toss(to) => @turn == :baker
+      and @crust == :in_basket
+      and to != @baker
+      and to != @goose
+      and @village.is_within_two_steps(@baker, to)
+    :honk(lane) => @turn == :goose and @village.street(lane) == :shut_gate and not @is_lured()
+    :eat => @turn == :goose and @crust == :on_ground(@goose)
+    :wait => @turn == :baker or not @is_lured()
   }
 }
 
@@ -165,7 +240,23 @@ pub fn Game.play(edit self, move: Move) -> Bool {
       :step(to) => to == if old @turn == :baker { @baker } else { @goose }
       :step_and_shut(to) => @baker == to and @village.street_between(old @baker, to) == :shut_gate
       :honk(lane) => @village.street(lane) == :open_gate
-      :wait => @baker == old @baker and @goose == old @goose
+      :toss(_) | :eat | :wait => @baker == old @baker and @goose == old @goose
+    }
+  }
+
+  // The crust stays where it is until it's tossed or eaten, and never goes back in the basket.
+  claim @crust == match move {
+    :toss(to) if result => Crust.on_ground(to)
+    :eat if result => Crust.eaten
+    else => old @crust
+  }
+
+  // Each turn of a lured goose takes it one step nearer the crust, eats it or catches the baker.
+  claim if result and old @turn == :goose and old @is_lured() and old @crust is :on_ground(crust) {
+    if old @goose == crust {
+      @crust == :eaten and @winner() is none
+    } else {
+      is_a_step_nearer(old @village, old @goose, @goose, crust) or @goose == @baker
     }
   }
 
@@ -187,7 +278,9 @@ pub fn Game.play(edit self, move: Move) -> Bool {
       @village.set_street(lane_between(@baker, to) else panic("a gate is on a lane"), :shut_gate)
       @walk_baker(to)
     }
+    :toss(to) => @crust = :on_ground(to)
     :honk(lane) => @village.set_street(lane, :open_gate)
+    :eat => @crust = :eaten
     :wait => {}
   }
 
@@ -226,27 +319,43 @@ pub fn Game.moves(self) -> List<Move> {
     if @allows(:step_and_shut(to)) { result.has(:step_and_shut(to)) }
   }
 
+  claim every to: Corner {
+    if @allows(:toss(to)) { result.has(:toss(to)) }
+  }
+
   claim every lane: Lane {
     if @allows(:honk(lane)) { result.has(:honk(lane)) }
   }
 
+  claim if @allows(:eat) { result.has(:eat) }
   claim if @allows(:wait) { result.has(:wait) }
 
+  // Nobody is ever left without a move, not even a lured goose.
+  claim result.is_empty() == @is_over()
+
   proof grid.lists_are_complete()
-  candidates(grid.neighbors[@mover()], @village.lanes_with(:shut_gate))
+  has_crust = @turn == :baker and @crust == :in_basket
+  candidates(grid.neighbors[@mover()], @village.lanes_with(:shut_gate), has_crust)
     .filter(move => @allows(move))
 }
 
-fn candidates(corners: [Corner], gates: [Lane]) -> List<Move> {
+fn candidates(corners: [Corner], gates: [Lane], has_crust: Bool) -> List<Move> {
   claim every to in corners { result.has(:step(to)) and result.has(:step_and_shut(to)) }
   claim every lane in gates { result.has(:honk(lane)) }
-  claim result.has(:wait)
+  claim result.has(:eat) and result.has(:wait)
+  claim every to: Corner {
+    if has_crust { result.has(:toss(to)) }
+  }
 
   var moves = List<Move>()
   for to in corners { moves.extend([:step(to), :step_and_shut(to)]) }
 
   for lane in gates { moves.push(:honk(lane)) }
 
-  moves.push(:wait)
+  moves.extend([:eat, :wait])
+  if has_crust {
+    for to in 0..grid.corner_count { moves.push(:toss(to)) }
+  }
+
   moves
 }

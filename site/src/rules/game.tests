@@ -1,5 +1,8 @@
 import random
+import ../computer/routes { distances, unreachable }
 import ./samples { MoveCount, hamlet, lane, played, waits, wandered }
+
+fn tosses(corners: [Corner]) -> List<Move> { corners.map(to => Move.toss(to)) }
 
 test "the baker moves first, and then they take turns" {
   game = played(hamlet(), [:step(13), :step(16), :wait])
@@ -14,7 +17,8 @@ test "a shut gate stops both of them, until the goose spends a turn honking it o
   expect game.after(:wait).after(:step(14)).winner() == :goose
 
   shut_out = played(hamlet(), [:step_and_shut(15), :wait])
-  expect shut_out.moves() == [:step(8), :step(16), :step(21), :wait]
+  expect shut_out.moves()
+    == [Move.step(8), Move.step(16), Move.step(21), Move.wait] + tosses([8, 14, 16, 21])
 }
 
 test "only the baker shuts gates" {
@@ -28,7 +32,8 @@ test "the baker can't walk into the goose" {
 
 test "nor can he walk into it through a gate, whether or not he shuts it" {
   game = played(hamlet(), [:wait, :step(16), :wait, :step(15)])
-  expect game.moves() == [:step(8), :step(13), :step(21), :wait]
+  expect game.moves()
+    == [Move.step(8), Move.step(13), Move.step(21), Move.wait] + tosses([6, 8, 13, 16, 21])
 }
 
 test "only the goose honks, and only at a shut gate" {
@@ -59,7 +64,10 @@ test "a catch ends the game" {
 test "every allowed move is listed" (seed: u32, turns: MoveCount) {
   game = wandered(seed, turns)
   steps = grid.all_corners.flat_map(to => [Move.step(to), Move.step_and_shut(to)])
-  every_move = steps + grid.all_lanes.map(gate => Move.honk(gate)) + [Move.wait]
+  every_move = steps
+    + grid.all_lanes.map(gate => Move.honk(gate))
+    + [Move.eat, Move.wait]
+    + tosses(grid.all_corners)
   expect game.moves() == every_move.filter(move => game.allows(move))
 }
 
@@ -92,4 +100,65 @@ test "random moves always come to exactly one ending, within 60 turns each" (see
   expect game.is_over()
   expect [game.loaves == 0, game.baker == game.goose, game.is_draw()].count(it => it) == 1
   expect made == 120 or not game.is_draw()
+}
+
+test "the crust can't be tossed through a shut gate, or a second time" {
+  var village = hamlet()
+  village.set_street(lane(6, 13), :shut_gate)
+  village.set_street(lane(14, 15), :shut_gate)
+  expect Game(village).moves().filter(move => move is :toss(_)) == tosses([8, 13, 15, 21])
+  expect played(village, [:toss(13), :step(16)]).moves().all(move => move is not :toss(_))
+}
+
+test "a toss and a meal each use a turn, and the crust feeds no house" {
+  game = played(hamlet(), [:toss(8), :step(16), :step(13), :step(15), :wait, :step(8), :wait, :eat])
+  expect (game.turns_taken(:baker), game.turns_taken(:goose)) == (4, 4)
+  expect game.crust == :eaten and game.loaves == 4 and not is_fed(game.fed, 0)
+}
+
+test "he can step on the crust, and it stays there" {
+  game = played(hamlet(), [:toss(13), :step(16), :step(13), :step(15), :step(6)])
+  expect game.crust == :on_ground(13)
+}
+
+test "a lured goose chooses among the shortest ways, and can't wait or honk" {
+  var village = hamlet()
+  village.set_street(lane(14, 15), :shut_gate)
+  game = played(village, [:toss(6), :step(16), :step(13), :step(15), :wait])
+  expect game.moves() == [:step(8), :step(21)]
+}
+
+test "a lured goose may catch him instead, but on the crust it can only eat" {
+  game = played(hamlet(), [:toss(8), :step(16), :wait, :step(15), :wait])
+  expect game.moves() == [:step(8), :step(14)]
+  fed = game.after(:step(8)).after(:wait)
+  expect fed.moves() == [:eat]
+  expect fed.after(:eat).after(:wait).moves() == [:step(14), :step(15), :wait]
+}
+
+test "shutting the goose away from the crust frees it, until it honks" {
+  var village = hamlet()
+  village.set_street(lane(13, 14), :open_gate)
+  game = played(village, [:toss(6), :step(16), :step_and_shut(13)])
+  honk = Move.honk(lane(13, 14))
+  expect not game.is_lured() and game.moves() == [:step(15), :step(17), honk, :wait]
+  expect game.after(honk).after(:wait).moves() == [:step(15)]
+}
+
+test "a lured goose has just the moves that a separate measure of the streets gives it" (
+  seed: u32,
+  turns: MoveCount,
+) {
+  game = wandered(seed, turns)
+  :on_ground(crust) = game.crust else return
+  steps = distances(game.village, crust, unreachable)
+  expect game.is_lured() == (steps[game.goose] < unreachable)
+  if game.turn == :baker or not game.is_lured() { return }
+  ways = grid.neighbors[game.goose].filter(to => {
+    game.village.is_within_a_step(game.goose, to)
+      and (to == game.baker or steps[to] < steps[game.goose])
+  })
+
+  expect game.moves()
+    == if game.goose == crust { [Move.eat] } else { ways.map(to => Move.step(to)) }
 }

@@ -58,17 +58,25 @@ pub fn scribble(seed: u32) -> Village {
   village
 }
 
+// The moves that don't shut a gate, honk or toss. They're the ones that the shading counts on.
+pub fn plain_moves(game: Game) -> List<Move> {
+  game.moves().filter(move => move is :step(_) | :eat | :wait)
+}
+
 // The moves of both sides waiting this many times each.
 pub fn waits(turns: Size) -> List<Move> { List.filled(2 * turns, Move.wait) }
 
 // How many moves a game can have had, if it isn't over.
 pub type MoveCount = Int where 0 <= it < 2 * turn_limit
 
-// A game after some random moves, none of which ends it.
+// A game after some random moves, none of which ends it. Left to chance, the crust would be gone
+// within a few turns, so it's kept until the last few.
 pub fn wandered(seed: u32, turns: MoveCount) -> Game {
   var rng = random.new(seed), game = Game(scribble(seed))
-  for _ in 0..turns {
-    next = game.after(rng.choice(game.moves()) else panic("waiting is allowed"))
+  first_toss = turns - Int(seed % 12)
+  for made in 0..turns {
+    moves = game.moves().filter(move => made >= first_toss or move is not :toss(_))
+    next = game.after(rng.choice(moves) else panic("there's always a move"))
     if not next.is_over() { game = next }
   }
 

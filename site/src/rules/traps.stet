@@ -1,10 +1,11 @@
 // Which corners are shaded. Nothing is kept from one call to the next, so shading can't outlive the
-// streets and gates that it was worked out for.
+// streets, gates and crust that it was worked out for.
 import ./deliveries { after_visit }
 import ./game { Game, Move }
 import ./grid { Corner, corner_count }
 import ./pursuit { baker_is_cornered, goose_can_force }
-import ./solver { Solution, solve }
+import ./solver { solve }
+import ./timetable { Timetable }
 
 // With the baker on this corner, the goose can force a catch within this many turns, and has that
 // many left. He's taken to have just stepped there, unless he's there already and it's his turn,
@@ -12,12 +13,12 @@ import ./solver { Solution, solve }
 pub spec fn is_trap(game: Game, corner: Corner, turns: Int) -> Bool {
   if game.is_over() or corner == game.goose or turns > game.turns_left(:goose) { return false }
   if corner == game.baker and game.turn == :baker {
-    return baker_is_cornered(game.village, none, game.fed, corner, game.goose, turns)
+    return baker_is_cornered(game.village, game.crust_corner(), game.fed, corner, game.goose, turns)
   }
 
   goose_can_force(
     game.village,
-    none,
+    game.crust_corner(),
     after_visit(game.village, game.fed, corner),
     corner,
     game.goose,
@@ -51,11 +52,13 @@ pub fn shading(game: Game) -> List<Int?> {
   }
 
   solution = solve(game.village)
-  List.filled_by(corner_count, corner => trap_at(game, solution, corner))
+  timetable = Timetable(solution, game.crust_corner(), game.goose)
+  List.filled_by(corner_count, corner => trap_at(game, timetable, corner))
 }
 
-fn trap_at(game: Game, solution: Solution, corner: Corner) -> Int? {
-  proved require identical(solution.village, game.village)
+fn trap_at(game: Game, timetable: Timetable, corner: Corner) -> Int? {
+  proved require identical(timetable.solution.village, game.village)
+  proved require timetable.crust == game.crust_corner() and timetable.goose == game.goose
   claim if result is some(turns) { is_trap(game, corner, turns) }
   claim every turns: Size {
     if is_trap(game, corner, turns) { result is some(fewest) and fewest <= turns }
@@ -63,9 +66,9 @@ fn trap_at(game: Game, solution: Solution, corner: Corner) -> Int? {
 
   if game.is_over() or corner == game.goose { return none }
   needed = try if corner == game.baker and game.turn == :baker {
-    solution.turns_left(game.fed, corner, game.goose)
+    timetable.turns_left(game.fed, corner)
   } else {
-    solution.turns_to_catch(after_visit(game.village, game.fed, corner), corner, game.goose)
+    timetable.turns_to_catch(after_visit(game.village, game.fed, corner), corner)
   }
 
   if needed <= game.turns_left(:goose) { needed } else { none }
@@ -78,8 +81,8 @@ pub fn leaves_baker_trapped(game: Game, move: Move) -> Bool {
   // A trap is what the goose wants, so it's never warned off one.
   claim if game.turn == :goose { not result }
 
-  // The baker is warned just when the goose could force a catch in time, with the gates as he
-  // leaves them.
+  // The baker is warned just when the goose could force a catch in time, with the gates and the
+  // crust as he leaves them.
   claim if game.turn == :baker { result == is_lost(game.after(move)) }
 
   next = game.after(move)
@@ -89,6 +92,13 @@ pub fn leaves_baker_trapped(game: Game, move: Move) -> Bool {
 spec fn is_lost(game: Game) -> Bool {
   any turns: Size {
     turns <= game.turns_left(:goose)
-      and goose_can_force(game.village, none, game.fed, game.baker, game.goose, turns)
+      and goose_can_force(
+        game.village,
+        game.crust_corner(),
+        game.fed,
+        game.baker,
+        game.goose,
+        turns,
+      )
   }
 }

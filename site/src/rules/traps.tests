@@ -1,5 +1,5 @@
 import ./game { Position }
-import ./samples { MoveCount, hamlet, played, waits, wandered }
+import ./samples { MoveCount, hamlet, plain_moves, played, waits, wandered }
 import ./village { Village }
 
 fn shaded(game: Game) -> List<(Int, Int)> {
@@ -33,7 +33,7 @@ test "nothing is shaded once the game is over" {
 fn ends_in_a_catch(game: Game, turns: Int) -> Bool {
   if game.is_over() { return game.winner() == :goose }
   if turns == 0 { return false }
-  moves = game.moves().filter(move => move is :step(_) | :wait)
+  moves = plain_moves(game)
   match game.turn {
     :goose => moves.any(move => ends_in_a_catch(game.after(move), turns - 1))
     :baker => moves.all(move => ends_in_a_catch(game.after(move), turns))
@@ -71,13 +71,14 @@ fn every_position(village: Village) -> Map<Position, (Game, List<Int?>)> {
 // Random games seldom get as far as the last loaf, and three turns don't reach the end of a long
 // trap.
 test "in every position of the hamlet, the shading follows from the shading a move later" {
-  set_time_limit(2m)
+  set_time_limit(8m)
   positions = every_position(hamlet())
   expect positions.any((_, found) => found.0.winner() == :baker)
+  expect positions.any((_, found) => found.0.allows(:eat))
   for _, (game, traps) in positions {
     if game.is_over() { continue }
     var outcomes = List<Int?>()
-    for move in game.moves().filter(move => move is :step(_) | :wait) {
+    for move in plain_moves(game) {
       next = game.after(move)
       (_, later) = positions.get(next.position()) else panic("every position was found")
       outcomes.push(if next.winner() == :goose { 0 } else { later[next.baker] })
@@ -99,9 +100,7 @@ fn catch_before_the_end(game: Game, edit known: Map<Game, Int?>) -> Int? {
   }
 
   if known.get(game) is some(turns) { return turns }
-  outcomes = game.moves()
-    .filter(move => move is :step(_) | :wait)
-    .map(move => catch_before_the_end(game.after(move), edit known))
+  outcomes = plain_moves(game).map(move => catch_before_the_end(game.after(move), edit known))
   catches = outcomes.filter_map(turns => turns)
   turns = match game.turn {
     :goose => catches.min().map(later => later + 1)
@@ -113,7 +112,7 @@ fn catch_before_the_end(game: Game, edit known: Map<Game, Int?>) -> Int? {
 }
 
 test "through the hamlet's last turns, the shading and the red agree with playing to the end" {
-  set_time_limit(2m)
+  set_time_limit(8m)
   var known = Map<Game, Int?>()
   _ = catch_before_the_end(played(hamlet(), waits(53) + [Move.step_and_shut(15)]), edit known)
   _ = catch_before_the_end(played(hamlet(), waits(53)), edit known)

@@ -63,6 +63,19 @@ pub fn Village.is_within_a_step(self, from: Corner, to: Corner) -> Bool {
   from == to or @street_between(from, to).is_passable
 }
 
+pub fn Village.is_within_two_steps(self, from: Corner, to: Corner) -> Bool {
+  claim result == any between: Corner {
+    @is_within_a_step(from, between) and @is_within_a_step(between, to)
+  }
+
+  proof grid.lists_are_complete()
+  prove @is_within_a_step(from, from)
+  @is_within_a_step(from, to)
+    or grid.neighbors[from].any(
+      between => @is_within_a_step(from, between) and @is_within_a_step(between, to)
+    )
+}
+
 pub fn Village.lanes_with(self, street: Street) -> List<Lane> {
   claim every lane: Lane { result.has(lane) == (@street(lane) == street) }
 
