@@ -30,6 +30,7 @@ var listener = shortcuts.Listener()
 
 fn switch_to(chosen: Mode) {
   easel.put_down()
+  chase.stop_aiming()
   @mode = chosen
 }
 

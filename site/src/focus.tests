@@ -21,7 +21,7 @@ test "each of the chase's buttons keeps the focus through moves, replies and und
   tab = open_village(town())
   play(tab, ["Mute", each("Baker", "Goose", "Both")])
   buttons = tab.texts(css(".buttons button"))
-  expect buttons.size == 4
+  expect buttons.size == 5
   for button in buttons {
     play(tab, ["Wait"])
     expect_focus_to_stay(tab, button, ["enter", "s", "ctrl+z", "ctrl+z", "ctrl+z"])

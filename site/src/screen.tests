@@ -56,6 +56,9 @@ pub fn expect_map(tab: BrowserTab, game: Game) {
   (_, spoken) = (tab.attribute(css(".board > svg"), "aria-label") else "").cut_text("Traps: ")
   expect spoken == if names.is_empty() { "none." } else { "{names.join(", ")}." }
 
+  crust = game.crust_corner().map(corner => "[data-crust={grid.name(corner)}]")
+  expect_only(tab, "[data-crust]", [crust].filter_map(it => it))
+
   streets = grid.all_lanes.filter(lane => village.street(lane) != :grass)
   expect tab.count(css(".streets[d='{outline(streets)}']")) == 2
   gates = village.lanes_with(:open_gate).map(lane => "[data-gate={lane.name()}] .gate:not(.shut)")
@@ -84,6 +87,18 @@ pub fn play(tab: BrowserTab, labels: [Str]) {
     tab.click(label)
     wait(500ms)
   }
+}
+
+pub fn press_each(tab: BrowserTab, keys: Str) {
+  for letter in keys.chars { tab.press("{letter}") }
+}
+
+// The pixels between two elements' boxes. It's negative if they overlap.
+pub fn gap(tab: BrowserTab, one: Str, other: Str) -> F64 {
+  (a, b) = (tab.bounding_box(css(one)), tab.bounding_box(css(other)))
+  across = max(a.x - b.x - b.width, b.x - a.x - a.width)
+  down = max(a.y - b.y - b.height, b.y - a.y - a.height)
+  max(across, down)
 }
 
 // Moves the pointer to a corner, while a brush is in use.

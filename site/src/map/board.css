@@ -14,7 +14,7 @@ svg {
   width: 100%;
 }
 
-.trap { animation: spread 0.35s ease-out; }
+.trap, .crust { animation: spread 0.35s ease-out; }
 
 .count {
   fill: #fff;

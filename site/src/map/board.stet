@@ -2,7 +2,7 @@
 import ../rules/game { Game, Role }
 import ../rules/grid { Corner }
 import ../rules/traps { shading }
-import ./figures { Figure }
+import ./figures { Crust, Figure }
 import ./landmarks { Landmarks }
 import ./layout { position }
 import ./scenery { Scenery }
@@ -24,6 +24,7 @@ pub view Board(game: Game, shows_guides: Bool = false, children: view()) {
       <Traps turns_to_catch={@turns_to_catch} baker={game.baker}/>
       <Landmarks game={game}/>
       <Gates village={game.village}/>
+      if game.crust_corner() is some(corner) { <TossedCrust corner={corner}/> }
       <Piece role={:baker} corner={game.baker} rival={game.goose}/>
       <Piece role={:goose} corner={game.goose} rival={game.baker}/>
     </svg>
@@ -34,7 +35,8 @@ pub view Board(game: Game, shows_guides: Bool = false, children: view()) {
 fn describe(game: Game, turns_to_catch: [Int?]) -> Text {
   names = grid.all_corners.filter(corner => turns_to_catch[corner] is not none).map(grid.name)
   listed = if names.is_empty() { "none" } else { names.join(", ") }
-  "The baker is at {grid.name(game.baker)} and the goose at {grid.name(game.goose)}. Traps: {listed}."
+  crust = game.crust_corner().map(corner => " The crust is at {grid.name(corner)}.") else ""
+  "The baker is at {grid.name(game.baker)} and the goose at {grid.name(game.goose)}.{crust} Traps: {listed}."
 }
 
 view Traps(turns_to_catch: [Int?], baker: Corner) {
@@ -56,6 +58,15 @@ pub view Trap(turns: Int, is_occupied: Bool = false) {
       <circle r="14" fill="#5b2a7a"/>
       <text y="7">"{turns}"</text>
     </g>
+  </g>
+}
+
+// It lies at the edge of its corner, clear of a trap's number and of whoever stands there.
+view TossedCrust(corner: Corner) {
+  at = position(corner)
+
+  <g transform="translate({at.x + 35.0} {at.y + 14.0}) scale(1.5)" data-crust={grid.name(corner)}>
+    <g class="crust"><Crust/></g>
   </g>
 }
 

@@ -1,4 +1,4 @@
-// The two characters and a loaf. Each faces right, and is drawn around the origin.
+// The two characters, a loaf and the crust. Each faces right, and is drawn around the origin.
 import ../rules/game { Game, Role }
 
 pub view Figure(role: Role) {
@@ -54,5 +54,18 @@ pub view Loaf() {
   <g stroke="#7a4a1c" stroke-width="1.4" stroke-linecap="round">
     <path d="M-12 3c0-13 24-13 24 0q0 4-4 4h-16q-4 0-4-4z" fill="#e5a84f"/>
     <path d="M-6 1l2-4M-1 1l2-5M4 1l2-4" stroke="#fff1cf"/>
+  </g>
+}
+
+// A pale slice with a bite out of it, so that nobody takes it for a loaf.
+pub view Crust() {
+  <g stroke-linejoin="round" stroke-linecap="round" transform="rotate(-12)">
+    <path
+      d="M-8 10v-11c-6-4-2-10 8-10h2q-1 5 3 5q-1 5 4 5v11z"
+      fill="#fffbe9"
+      stroke="#6b3a12"
+      stroke-width="2.6"
+    />
+    <path d="M-3-3h0M3 4h0M-3 5h0" stroke="#c99a52" stroke-width="2"/>
   </g>
 }

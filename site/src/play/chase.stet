@@ -37,6 +37,13 @@ pub live hint = if @last_hint?.game == @bout.game and @bout.awaits_person() {
   none
 }
 
+// While he's aiming, the baker's rings are for tossing the crust.
+pub var is_aiming = false
+pub live can_toss = @bout.awaits_person() and @bout.game.moves().any(move => move is :toss(_))
+
+// One button and one key serve for both of these.
+pub live wait_or_eat = if @bout.game.allows(:eat) { Move.eat } else { Move.wait }
+
 // The village that the page's address stands for.
 pub fn linked_village() -> Village {
   postcode.decode(router.query("village") else return first_village) else first_village
@@ -46,12 +53,15 @@ pub fn start_in(village: Village) {
   if village != @village { @par = none }
   @bout = Bout(village, @bout.side)
   @last_hint = none
+  stop_aiming()
 }
 
 pub fn start_over() { start_in(@village) }
 
 pub fn change_side(side: Side) {
-  if side != @bout.side { @bout = Bout(@village, side) }
+  if side == @bout.side { return }
+  @bout = Bout(@village, side)
+  stop_aiming()
 }
 
 // A person's move. It's ignored if it isn't their turn, or isn't allowed.
@@ -59,14 +69,25 @@ pub fn attempt(move: Move) {
   if @bout.awaits_person() { play(move) }
 }
 
-pub fn undo() { @bout.undo() }
+pub fn undo() {
+  @bout.undo()
+  stop_aiming()
+}
+
+pub fn toggle_aim() { @is_aiming = @can_toss and not @is_aiming }
+
+pub fn stop_aiming() { @is_aiming = false }
 
 pub fn ask_for_hint() {
-  if @bout.awaits_person() { @last_hint = @adviser.advise(@bout.game) }
+  if not @bout.awaits_person() { return }
+  @last_hint = @adviser.advise(@bout.game)
+  stop_aiming()
 }
 
 fn play(move: Move) {
-  if @bout.play(move) and @bout.turns.last() is some(turn) { sounds.announce(turn) }
+  if not @bout.play(move) { return }
+  stop_aiming()
+  if @bout.turns.last() is some(turn) { sounds.announce(turn) }
 }
 
 task computer_turn {

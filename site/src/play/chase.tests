@@ -34,22 +34,22 @@ fn control_for(game: Game, move: Move) -> Text {
 }
 
 fn make_move(tab: BrowserTab, game: Game, move: Move, by_key: Bool) {
+  if move is :toss(_) {
+    if by_key { tab.press("t") } else { tab.click("Toss") }
+    expect_rings(tab, game, game.moves().filter(it => it is :toss(_) | :wait))
+  }
+
   match move {
     :step(to) if by_key => tab.press(heading(game.mover(), to).1)
     :step_and_shut(to) if by_key => tab.press("shift+{heading(game.mover(), to).1}")
-    :wait if by_key => tab.press("s")
+    :wait | :eat if by_key => tab.press("s")
     else => tab.click(control_for(game, move))
   }
 }
 
-// The page has no control for a toss yet.
-fn offered(game: Game) -> List<Move> { game.moves().filter(move => move is not :toss(_)) }
-
-fn expect_chase(tab: BrowserTab, game: Game) {
-  expect_map(tab, game)
-  expect tab.count(css(".basket .gone")) == 5 - game.loaves
-
-  rings = offered(game).filter(move => move != :wait).map(move => {
+// The map has a ring for each of these moves, and for no other.
+fn expect_rings(tab: BrowserTab, game: Game, moves: [Move]) {
+  rings = moves.filter(move => move is not :wait | :eat).map(move => {
     color = if leaves_baker_trapped(game, move) { ".risky" } else { ":not(.risky)" }
     ".move{color}[aria-label='{control_for(game, move)}']"
   })
@@ -57,11 +57,28 @@ fn expect_chase(tab: BrowserTab, game: Game) {
   expect_only(tab, ".move", rings)
 
   // Whatever kind of control a move has, it warns of a trap just when there is one.
-  risky = offered(game).filter(move => leaves_baker_trapped(game, move))
-  warned = offered(game)
-    .filter(move => tab.attribute(control_for(game, move), "aria-description") is not none)
+  risky = moves.filter(move => leaves_baker_trapped(game, move))
+  warned =
+    moves.filter(move => tab.attribute(control_for(game, move), "aria-description") is not none)
   expect warned == risky
   expect tab.count(css(".risky")) == risky.size
+}
+
+fn expect_chase(tab: BrowserTab, game: Game) {
+  expect_map(tab, game)
+  expect tab.count(css(".basket .gone")) == 5 - game.loaves
+  expect (tab.count(css(".spare .gone")) == 0) == (game.crust == :in_basket)
+  expect tab.has_text(css(".verdict"), "lured") == (game.is_lured() and not game.is_over())
+  expect_rings(tab, game, game.moves().filter(move => move is not :toss(_)))
+
+  buttons = [
+    ("Wait", game.allows(:wait)),
+    ("Eat", game.allows(:eat)),
+    ("Toss", game.moves().any(move => move is :toss(_))),
+  ]
+  for (name, is_allowed) in buttons {
+    expect (name, tab.is_visible(name) and tab.is_enabled(name)) == (name, is_allowed)
+  }
 
   verdict = match (game.winner(), shading(game)[game.baker]) {
     (some(winner), _) => "The {winner.name} wins"
@@ -72,24 +89,26 @@ fn expect_chase(tab: BrowserTab, game: Game) {
   expect tab.has_text(css(".verdict"), verdict)
 }
 
-test "through a random bout with undos, the page agrees with a plain list of games" {
-  set_time_limit(8m)
-  seed = u32(each(0..4))
+// Plays and undoes at random, checks the page at each step, and returns the moves that were made.
+fn random_bout(seed: u32, steps: Int, may_toss: Bool) -> List<Move> {
   var rng = random.new(seed)
   var game = Game(scribble(seed))
   var earlier = List<Game>()
   var made = List<Move>()
   tab = open_village(game.village)
-  screen.play(tab, ["Mute", "Both"])
-  for _ in 0..60 {
+  if tab.is_visible("Mute") { tab.click("Mute") }
+  screen.play(tab, ["Both"])
+  for _ in 0..steps {
     if game.is_over() or rng.below(6) == 0 {
       tab.press("ctrl+z")
       game = earlier.pop() else game
     } else {
       // A scribble has many shut gates, and the goose would do little else but honk at them.
       may_honk = rng.below(3) == 0
-      move = rng.choice(offered(game).filter(it => may_honk or it is not :honk(_)))
-        else panic("waiting is allowed")
+
+      moves = game.moves()
+        .filter(it => (may_honk or it is not :honk(_)) and (may_toss or it is not :toss(_)))
+      move = rng.choice(moves) else panic("there's always a move")
       make_move(tab, game, move, by_key: rng.below(2) == 0)
       earlier.push(game)
       made.push(move)
@@ -99,7 +118,19 @@ test "through a random bout with undos, the page agrees with a plain list of gam
     expect_chase(tab, game)
   }
 
+  made
+}
+
+test "through a random bout with undos, the page agrees with a plain list of games" {
+  set_time_limit(8m)
+  made = random_bout(u32(each(0..4)), 60, may_toss: false)
   expect made.any(move => move is :step_and_shut(_)) and made.any(move => move is :honk(_))
+}
+
+test "so it does when the crust is tossed and eaten" {
+  set_time_limit(8m)
+  made = [u32(0), 1, 2, 3].flat_map(seed => random_bout(seed, 24, may_toss: true))
+  expect made.any(move => move is :toss(_)) and made.has(:eat)
 }
 
 test "starting over, changing sides or reloading puts back the gates and the loaves" {

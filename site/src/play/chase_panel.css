@@ -44,7 +44,7 @@ h2 { font-size: 1.15rem; }
 
 .verdict.drawn { background: var(--muted); }
 
-.countdown { display: block; }
+.reminder { display: block; }
 
 /* This matches the ring of a step into a trap. */
 .risky {
@@ -69,13 +69,26 @@ dd {
   font: 700 1.3rem / 1.7rem var(--font-heading);
 }
 
-.basket {
+.basket, .spare {
   display: block;
-  width: 9rem;
   height: 1.7rem;
 }
+
+.basket { width: 7.25rem; }
+
+.spare { width: 1.7rem; }
 
 .gone {
   opacity: 0.18;
   transition: opacity 0.4s;
 }
+
+.buttons > :global([aria-pressed="true"]) {
+  background: var(--primary);
+  color: var(--primary-foreground);
+}
+
+/* Five buttons take two rows, so that a phone still shows them with the map. */
+.buttons { grid-template-columns: repeat(6, 1fr); }
+.buttons > :global(*) { grid-column: span 2; }
+.buttons > :global(:nth-child(n + 4)) { grid-column: span 3; }

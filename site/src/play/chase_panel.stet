@@ -1,8 +1,8 @@
 // What stands beside the map during a chase.
 import icons { Icon }
 import ../control { Control }
-import ../map/figures { Loaf, Portrait }
-import ../rules/game { turn_limit }
+import ../map/figures { Crust, Loaf, Portrait }
+import ../rules/game { Move, turn_limit }
 import ../rules/traps { leaves_baker_trapped, shading }
 import ../rules/village { house_count }
 import ./bout { Bout, Side }
@@ -31,7 +31,14 @@ pub view ChasePanel() {
     <Tally bout={chase.bout}/>
   </div>
   <div class="buttons">
-    <WaitButton bout={chase.bout}/>
+    <WaitButton bout={chase.bout} move={chase.wait_or_eat}/>
+    <Control
+      is_enabled={chase.can_toss}
+      aria-pressed={chase.is_aiming}
+      on.press={chase.toggle_aim()}
+    >
+      <Icon name={icons.redo}/>"Toss"
+    </Control>
     <Control is_enabled={chase.bout.awaits_person()} on.press={chase.ask_for_hint()}>
       <Icon name={icons.lightbulb}/>"Hint"
     </Control>
@@ -44,16 +51,18 @@ pub view ChasePanel() {
   </div>
 }
 
-view WaitButton(bout: Bout) {
-  live is_risky = bout.awaits_person() and leaves_baker_trapped(bout.game, :wait)
+view WaitButton(bout: Bout, move: Move) {
+  live is_enabled = bout.awaits_person() and bout.game.allows(move)
+  live is_risky = @is_enabled and leaves_baker_trapped(bout.game, move)
 
   <Control
-    is_enabled={bout.awaits_person()}
+    is_enabled={@is_enabled}
     class.risky={@is_risky}
     aria-description={if @is_risky { commentary.caution }}
-    on.press={chase.attempt(:wait)}
+    on.press={chase.attempt(move)}
   >
-    <Icon name={icons.hourglass}/>"Wait"
+    <Icon name={if move == :eat { icons.utensils } else { icons.hourglass }}/>
+    {commentary.label(bout.game, move)}
   </Control>
 }
 
@@ -66,6 +75,8 @@ view Status(bout: Bout) {
     <p class="latest">
       if chase.hint is some(hint) {
         {hint.words(can_undo: bout.can_undo())}
+      } else if chase.is_aiming {
+        "Press a ring to toss the crust there, or Toss again to cancel."
       } else if bout.turns.last() is some(turn) {
         {commentary.report(turn)}
       } else if bout.side == :goose {
@@ -80,7 +91,7 @@ view Status(bout: Bout) {
       class.drawn={bout.game.is_draw()}
     >
       {commentary.verdict(bout, @catch_in)}
-      if commentary.countdown(bout.game) is some(words) { " " <b class="countdown">{words}</b> }
+      if commentary.reminder(bout.game) is some(words) { " " <b class="reminder">{words}</b> }
     </p>
   </div>
 }
@@ -101,6 +112,19 @@ view Tally(bout: Bout) {
               <Loaf/>
             </g>
           }
+        </svg>
+      </dd>
+    </div>
+    <div>
+      <dt>"Crust"</dt>
+      <dd>
+        <svg
+          class="spare"
+          viewBox="-13 -13 26 26"
+          role="img"
+          aria-label={commentary.crust_words(bout.game.crust)}
+        >
+          <g class.gone={bout.game.crust != :in_basket}><Crust/></g>
         </svg>
       </dd>
     </div>

@@ -1,5 +1,5 @@
 // What the page says about a bout.
-import ../rules/game { Game, Move }
+import ../rules/game { Crust, Game, Move }
 import ../rules/grid { Corner }
 import ../rules/village { Landmark }
 import ./bout { Bout, Turn }
@@ -41,12 +41,26 @@ pub fn verdict(bout: Bout, catch_in: Int?) -> Text {
   "Trapped! With the gates as they stand, the goose can catch him in {turns.with_noun("turn", "turns")}."
 }
 
-pub fn countdown(game: Game) -> Text? {
-  if game.is_over() or game.turns_taken(:baker) < countdown_start { return none }
-  "The goose has {game.turns_left(:goose).with_noun("turn", "turns")} left."
+// The lure and the countdown share one line, so that neither moves the buttons.
+pub fn reminder(game: Game) -> Text? {
+  if game.is_over() { return none }
+  left = "{game.turns_left(:goose).with_noun("turn", "turns")} left"
+  match (game.is_lured(), game.turns_taken(:baker) >= countdown_start) {
+    (true, true) => "The goose is lured, with {left}."
+    (true, false) => "The goose is lured."
+    (false, true) => "The goose has {left}."
+    (false, false) => none
+  }
 }
 
-// The last word on a bout that has ended. Par only counts against the computer's goose.
+// What a screen reader says of the crust in the tally.
+pub table crust_words(crust: Crust) -> Str {
+  :in_basket    => "In the basket"
+  :on_ground(_) => "Tossed"
+  :eaten        => "Eaten"
+}
+
+// The last word on a bout that has ended. Par only counts against the computer's goose, and without the crust.
 pub fn epilogue(bout: Bout, par: Int?) -> Text {
   if bout.game.is_draw() { return "{cold_bread}. {draw_words(bout.game)}" }
   if bout.game.winner() == :goose {
@@ -54,6 +68,7 @@ pub fn epilogue(bout: Bout, par: Int?) -> Text {
   }
 
   cheer = "The whole village has its bread"
+  if bout.game.crust != :in_basket { return "{cheer}, and the baker used the crust." }
   if bout.side != :baker { return "{cheer}." }
   over = bout.game.turns_taken(:baker) - (par else return "{cheer}.")
   if over == 0 { return "{cheer}, right on par." }

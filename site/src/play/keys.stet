@@ -3,8 +3,17 @@ import widgets/shortcuts { Command }
 import ../map/layout { middle, position }
 import ../rules/grid { Direction }
 import ./chase
+import ./move_targets
 
-pub type Action = step(Direction) | step_and_shut(Direction) | honk | wait | hint | undo
+pub type Action =
+  | step(Direction)
+  | step_and_shut(Direction)
+  | toss
+  | cancel
+  | honk
+  | wait
+  | hint
+  | undo
 
 table key_for(direction: Direction) -> Str {
   :northwest => "w"
@@ -16,7 +25,9 @@ table key_for(direction: Direction) -> Str {
 }
 
 pub const other_commands: List<Command<Action>> = [
-  Command { id: Action.wait, label: "Wait", keys: "s" },
+  Command { id: Action.wait, label: "Wait, or eat the crust", keys: "s" },
+  Command { id: Action.toss, label: "Toss the crust, with Tab and Enter to say where", keys: "t" },
+  Command { id: Action.cancel, label: "Cancel a toss", keys: "escape" },
   Command { id: Action.honk, label: "Honk the nearest shut gate open", keys: "h" },
   Command { id: Action.hint, label: "Hint", keys: "?" },
   Command { id: Action.undo, label: "Undo", keys: "mod+z" },
@@ -37,10 +48,17 @@ pub fn run(chosen: Action, is_repeat: Bool) {
 
   from = chase.bout.game.mover()
   match chosen {
+    // Someone who's aiming would mean these for the crust, and lose a turn.
+    :step(_) | :step_and_shut(_) if chase.is_aiming => {}
     :step(way) => chase.attempt(:step(grid.neighbor(from, way) else return))
     :step_and_shut(way) => chase.attempt(:step_and_shut(grid.neighbor(from, way) else return))
+    :toss => {
+      chase.toggle_aim()
+      move_targets.focus_a_toss()
+    }
+    :cancel => chase.stop_aiming()
     :honk => honk_nearest_gate()
-    :wait => chase.attempt(:wait)
+    :wait => chase.attempt(chase.wait_or_eat)
     :hint => chase.ask_for_hint()
     :undo => chase.undo()
   }

@@ -1,6 +1,6 @@
 // "Each side has 60 turns", as the page shows it.
 import test_tabs { BrowserTab, css, open_tab, wait }
-import ../screen { expect_only, pieces, play, shaded }
+import ../screen { expect_only, pieces, play, press_each, shaded }
 
 with test_tabs
 
@@ -10,10 +10,6 @@ fn open_after_waits(turns: Int) -> BrowserTab {
   play(tab, ["Mute", "Both"])
   press_each(tab, "ss".repeat(turns))
   tab
-}
-
-fn press_each(tab: BrowserTab, keys: Str) {
-  for letter in keys.chars { tab.press("{letter}") }
 }
 
 fn portraits(tab: BrowserTab) -> List<Text> {
@@ -156,7 +152,7 @@ test "a hint says that no win was found once the round no longer fits" {
   expect tab.has_text(css(".latest"), "No win found from here.")
 }
 
-fn clock(tab: BrowserTab) -> List<Text> { tab.texts(css("[role=status] .countdown, .turns")) }
+fn clock(tab: BrowserTab) -> List<Text> { tab.texts(css("[role=status] .reminder, .turns")) }
 
 test "the status counts the goose's turns down from the baker's 50th" {
   set_time_limit(2m)
@@ -190,6 +186,6 @@ test "the countdown doesn't move the buttons, even beside a warning" {
   tab = open_after_waits(49)
   top = tab.bounding_box("Wait").y
   press_each(tab, "xszsz")
-  expect tab.has_text(css(".verdict"), "Trapped!") and tab.count(css(".countdown")) == 1
+  expect tab.has_text(css(".verdict"), "Trapped!") and tab.count(css(".reminder")) == 1
   expect tab.bounding_box("Wait").y == top
 }

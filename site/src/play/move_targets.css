@@ -4,6 +4,9 @@
   animation: arrive 0.2s 0.15s backwards;
 }
 
+/* The middle stays clear for a trap's number. */
+.toss { --ring-fill: radial-gradient(closest-side, #0000 60%, #f2a93b 66%); }
+
 .risky {
   --ring-color: #c4281c;
   --ring-style: dashed;

@@ -2,6 +2,7 @@
 import ../map/layout { Point, middle, position }
 import ../map/target { Target }
 import ../rules/game { Game, Move }
+import ../rules/grid { Corner }
 import ../rules/traps { leaves_baker_trapped }
 import ./chase
 import ./commentary
@@ -12,12 +13,15 @@ pub view MoveTargets() {
   game = chase.bout.game
 
   for move in game.moves() key commentary.label(game, move) {
+    if (move is :toss(_)) != chase.is_aiming { continue }
     at = place(game, move) else continue
     is_risky = leaves_baker_trapped(game, move)
     <Target
       at={at}
+      id={if move is :toss(to) { toss_ring(to) }}
       class="move"
-      class.at-gate={move is not :step(_)}
+      class.at-gate={move is :step_and_shut(_) | :honk(_)}
+      class.toss={move is :toss(_)}
       class.hinted={chase.hint?.move == move}
       class.risky={is_risky}
       aria-label={commentary.label(game, move)}
@@ -30,11 +34,21 @@ pub view MoveTargets() {
   }
 }
 
+fn toss_ring(to: Corner) -> HtmlName { "toss-{grid.name(to)}" }
+
+// Saves someone at the keyboard from tabbing all the way back to the map.
+pub fn focus_a_toss() {
+  if not chase.is_aiming { return }
+  if chase.bout.game.moves().first_where(move => move is :toss(_)) is some(:toss(to)) {
+    Window.focus(toss_ring(to))
+  }
+}
+
 fn place(game: Game, move: Move) -> Point? {
   match move {
-    :step(to) => position(to)
+    :step(to) | :toss(to) => position(to)
     :step_and_shut(to) => position(game.baker).toward(position(to), 0.5)
     :honk(lane) => middle(lane)
-    :toss(_) | :eat | :wait => none
+    :eat | :wait => none
   }
 }

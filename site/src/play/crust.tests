@@ -1,0 +1,222 @@
+// The crust, as the page shows it. These are played in the first village unless they say otherwise.
+import test_tabs { BrowserTab, css, open_blank_tab, open_tab, wait }
+import ../screen { gap, open_hamlet, pieces, play, press_each, shaded }
+import ../rules/grid
+
+with test_tabs
+
+fn open_for_two(address: Str = "/") -> BrowserTab {
+  tab = open_tab(address)
+  play(tab, ["Mute", "Both"])
+  tab
+}
+
+fn toss(tab: BrowserTab, corner: Str) { play(tab, ["Toss", "Toss the crust to {corner}"]) }
+
+// The corners that have a ring for a toss, when there are no other rings.
+fn tosses(tab: BrowserTab, kind: Str = ".move") -> Text {
+  corners = grid.all_corners.map(grid.name)
+    .filter(corner => tab.count(css("{kind}[aria-label='Toss the crust to {corner}']")) == 1)
+  expect tab.count(css(".move")) == corners.size
+  corners.join(" ")
+}
+
+// These are all that the mover can do.
+fn expect_moves(tab: BrowserTab, labels: [Str]) {
+  buttons = ["Wait", "Eat", "Toss"].filter(name => tab.is_visible(name) and tab.is_enabled(name))
+  expect labels.filter(label => not tab.is_enabled(label)) == []
+  expect tab.count(css(".move")) + buttons.size == labels.size
+}
+
+// Where the map and the tally each say that the crust is.
+fn crust(tab: BrowserTab) -> Text {
+  tally = tab.attribute(css(".spare"), "aria-label") else "?"
+  if tab.count(css("[data-crust]")) == 0 { return tally }
+  "{tally} {tab.attribute(css("[data-crust]"), "data-crust") else "?"}"
+}
+
+test "Toss offers the corners within two streets, and canceling costs nothing" {
+  tab = open_for_two()
+  before = tab.screen()
+  tab.click("Toss")
+  expect tosses(tab) == "A1 A2 B1 B3 C1 C2 D1 D2 D3"
+  match each("escape", "t", "Toss") {
+    "Toss" => tab.click("Toss")
+    chord => tab.press(chord)
+  }
+
+  expect tab.screen() == before and tab.texts(css(".turns")) == ["0 of 60"]
+}
+
+test "a shut gate is no way for a toss" {
+  (step, offered) = each(
+    ("Step southwest and shut the gate", "B1 B2 B3 C2 D1 D2 D3 E1 E2"),
+    ("Step southwest", "A1 B1 B2 B3 C2 D1 D2 D3 E1 E2"),
+  )
+  tab = open_for_two()
+  play(tab, [step, "Wait", "Toss"])
+  expect tosses(tab) == offered
+}
+
+test "a crust on a doorstep lures the goose there, and doesn't feed the house" {
+  tab = open_for_two()
+  toss(tab, "D3")
+  expect tab.texts(css(".latest, .reminder"))
+    == ["The baker tossed the crust to D3.", "The goose is lured."]
+  expect tab.attribute(css(".basket"), "aria-label") == "5 loaves left"
+  expect crust(tab) == "Tossed D3" and shaded(tab) == "A5:1 B4:1"
+  expect (tab.attribute(css(".board > svg"), "aria-label") else "").contains("The crust is at D3.")
+  expect_moves(tab, ["Step southwest"])
+  press_each(tab, "sz")
+  expect pieces(tab) == "B2 B4" and shaded(tab) == "A3:1 A4:1 B3:1 B5:1 C4:1 E1:7 E2:7"
+  press_each(tab, "saszs")
+  expect pieces(tab) == "B2 C2"
+  expect_moves(tab, ["Step southeast", "Catch the baker"])
+  tab.click("Step southeast")
+  expect shaded(tab) == "D1:4 D2:4 E1:4 E2:4" and tab.count(css(".fed")) == 0
+}
+
+test "a goose on the crust can only eat, and Undo and Start over put the crust back" {
+  tab = open_for_two()
+  toss(tab, "C2")
+  press_each(tab, "zsasz")
+  expect pieces(tab) == "B2 C2" and shaded(tab) == "B1:3 C1:3 D1:3 D2:3 E1:3 E2:3"
+  tab.click("Wait")
+  expect_moves(tab, ["Eat"])
+  tab.press_in("Eat", each("enter", "s"))
+  expect crust(tab) == "Eaten" and tab.is_disabled("Toss") and tab.is_focused("Wait")
+  expect tab.texts(css(".latest, .reminder")) == ["The goose ate the crust."]
+  expect shaded(tab) == "B1:2 B3:1 C1:1 D1:2 D2:1 D3:1 E1:2 E2:2"
+  tab.click("Undo")
+  expect crust(tab) == "Tossed C2"
+  tab.click("Start over")
+  expect crust(tab) == "In the basket" and tab.is_enabled("Toss")
+}
+
+test "every toss is red when the goose is a step away" {
+  tab = open_for_two()
+  press_each(tab, "szsaszt")
+  expect tosses(tab, kind: ".risky") == "A1 A2 B1 B3 C1 D1 D2 D3"
+}
+
+test "the crust draws a sitting goose off the last doorstep" {
+  tab = open_for_two()
+
+  // His fifteen steps to C4 alternate with the goose's three to B7, and then with its waits.
+  press_each(tab, "zdxxzdeses" + "xsxsesesxs" + "xsdswswsas")
+  expect pieces(tab) == "C4 B7" and tab.count(css(".fed")) == 4
+  toss(tab, "B5")
+  for (reply, step) in [("Step west", "Wait"), ("Step northwest", "Step east")] {
+    expect_moves(tab, [reply])
+    play(tab, [reply, step])
+  }
+
+  expect_moves(tab, ["Step southwest"])
+  tab.click("Step southwest")
+  expect pieces(tab) == "C5 B5" and shaded(tab) == ""
+  play(tab, ["Step northeast", "Eat", "Step east"])
+  expect pieces(tab) == "B7 B5" and tab.is_visible("The baker wins in 20 turns.")
+  expect tab.has_text(css(".ending"), "used the crust")
+}
+
+test "a goose that's shut in is free until it honks its way out" {
+  tab = open_for_two(address: "/?village=MVafXHDRBUPWRhVFSUQFFUVYAkQUkREU")
+  toss(tab, "C2")
+  expect_moves(tab, ["Wait", "Honk open the gate at A4-A5", "Honk open the gate at A4-B4"])
+  expect tab.count(css(".reminder")) == 0
+  play(tab, ["Honk open the gate at A4-B4", "Wait"])
+  expect_moves(tab, ["Step southwest"])
+  expect tab.is_visible("The goose is lured.")
+}
+
+test "a win after a toss says that he used the crust, and nothing of par" {
+  set_time_limit(2m)
+  tab = open_tab("/?village=MVafXHDRBUAWRhVFSUQFFUVYAkQUkREU")
+  play(tab, ["Mute"])
+  toss(tab, "D3")
+  for letter in "zxzeexxeexxdwwed".chars {
+    tab.press("{letter}")
+    wait(500ms)
+  }
+
+  expect crust(tab) == "Tossed D3" and tab.texts(css(".par")) != ["–"]
+  expect tab.texts(css(".verdict")) == ["The baker wins in 17 turns."]
+  expect tab.texts(css(".ending p"))
+    == ["The whole village has its bread, and the baker used the crust."]
+}
+
+test "the computer's goose goes to the crust and eats it" {
+  tab = open_tab("/")
+  play(tab, ["Mute"])
+  toss(tab, "B3")
+  play(tab, ["Wait", "Wait"])
+  expect pieces(tab) == "B2 B3" and tab.is_visible("The goose ate the crust.")
+}
+
+test "whatever starts the chase over puts the crust back, and ends his aim" {
+  set_time_limit(2m)
+  tab = open_for_two()
+  press_each(tab, "sst")
+  if each(true, false) { tab.click("Toss the crust to C2") }
+  match each("Start over", "Baker", "edit", "reload") {
+    "edit" => {
+      play(tab, ["Draw a village", "Gate"])
+      tab.press_in("Street A4-A5", "enter")
+      play(tab, ["Chase"])
+    }
+    "reload" => tab.reload()
+    control => tab.click(control)
+  }
+
+  expect crust(tab) == "In the basket" and tab.is_visible("Step west")
+}
+
+test "only a person who has the baker's turn can aim" {
+  tab = open_tab("/")
+  tab.click("Mute")
+  tab.click(each("Goose", "Step west"))
+  tab.press("t")
+  expect tab.is_disabled("Toss")
+  wait(500ms)
+  expect tab.count(css(".toss")) == 0 and tab.count(css(".move")) > 0
+}
+
+test "the keyboard alone can toss, and a step's key does nothing meanwhile" {
+  tab = open_for_two()
+  press_each(tab, "ta")
+  expect pieces(tab) == "B2 A4" and tab.is_focused("Toss the crust to A1")
+  for chord in ["tab", "enter", "z"] { tab.press(chord) }
+  expect crust(tab) == "Tossed A2" and pieces(tab) == "B2 B4"
+}
+
+test "a finger alone can toss, on a phone" {
+  tab = open_blank_tab()
+  tab.add_touch_screen()
+  tab.resize(390, 800)
+  tab.visit("/")
+  for control in ["Mute", "Toss", "Toss", "Toss", "Toss the crust to D3"] { tab.tap(control) }
+  expect crust(tab) == "Tossed D3" and not tab.overflows_horizontally(css("html"))
+}
+
+test "the crust hides no trap's number, even one that has moved aside for the baker" {
+  tab = open_hamlet()
+  play(tab, ["Mute", "Both", "Step west", "Wait", "Step northwest", "Wait"])
+  toss(tab, "A1")
+  for step in ["Step west", "Step northeast"] {
+    play(tab, [step])
+    expect gap(tab, "[data-crust=A1]", "[data-trap=A1] .count") > 0.0
+  }
+
+  expect pieces(tab) == "A1 C4"
+}
+
+test "the lure doesn't move the buttons, even beside a warning and the countdown" {
+  set_time_limit(2m)
+  tab = open_for_two()
+  top = tab.bounding_box("Wait").y
+  press_each(tab, "ss".repeat(50) + "szsasz")
+  toss(tab, "D3")
+  expect tab.has_text(css(".verdict"), "Trapped!")
+  expect tab.texts(css(".reminder")) == ["The goose is lured, with 7 turns left."]
+  expect tab.bounding_box("Wait").y == top
+}
