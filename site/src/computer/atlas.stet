@@ -1,7 +1,7 @@
 // Looking ahead meets the same few arrangements of the gates again and again, so an atlas keeps
 // what has been worked out about each. Only the computer's players use one. The shading never does.
 import ../rules/game { Game }
-import ../rules/grid
+import ../rules/grid { Corner }
 import ../rules/solver { Solution, solve }
 import ../rules/timetable { Timetable }
 import ../rules/village { Village }
@@ -10,7 +10,12 @@ import ./routes { distances }
 // A shut gate costs the goose one turn.
 const honk_cost = 1
 
-type Chart { solution: Solution, goose_distances: List<List<Int>> }
+type Chart {
+  solution: Solution,
+  goose_distances: List<List<Int>>,
+  // These are by the crust's corner.
+  timetables: Map<Corner, Timetable> = Map(),
+}
 
 pub type Atlas { charts: Map<Village, Chart> }
 
@@ -28,7 +33,7 @@ pub fn Atlas.chart_count(self) -> Int { @charts.size }
 
 pub fn Atlas.outlook(edit self, game: Game) -> Outlook {
   if game.winner() == :goose { return Outlook { catch_in: 0, lead: 0 } }
-  if @charts.get(game.village) is some(chart) { return chart.outlook(game) }
+  if edit @charts.get(game.village) is some(chart) { return chart.outlook(game) }
   @charts.get_or_insert(game.village, Chart(game.village)).outlook(game)
 }
 
@@ -39,16 +44,20 @@ fn Chart.new(village: Village) -> Chart {
   }
 }
 
-fn Chart.outlook(self, game: Game) -> Outlook {
+fn Chart.outlook(edit self, game: Game) -> Outlook {
   Outlook { catch_in: @catch_in(game), lead: @goose_distances[game.goose][game.baker] }
 }
 
-fn Chart.catch_in(self, game: Game) -> Int? {
-  if game.is_lured() {
-    timetable = Timetable(@solution, game.crust_corner(), game.goose)
+fn Chart.catch_in(edit self, game: Game) -> Int? {
+  if game.crust is :on_ground(crust) and game.is_lured() {
+    if not (@timetables.get(crust) is some(known) and known.covers(game.goose)) {
+      @timetables[crust] = Timetable(@solution, crust, game.goose)
+    }
+
+    timetable = @timetables[crust]
     return match game.turn {
-      :baker => timetable.turns_left(game.fed, game.baker)
-      :goose => timetable.turns_to_catch(game.fed, game.baker)
+      :baker => timetable.turns_left(@solution.survey, game.fed, game.baker, game.goose)
+      :goose => timetable.turns_to_catch(game.fed, game.baker, game.goose)
     }
   }
 

@@ -11,9 +11,10 @@ pub fn choose(game: Game, edit atlas: Atlas) -> Move {
   // A move that was refused would leave the person waiting for ever.
   claim game.allows(result)
 
-  // A lured goose often has no choice, and weighing its moves takes longer.
+  // A lured goose's moves take longer to weigh, and there's often no need.
   moves = game.moves()
   if moves is [only] { return only }
+  if game.crust is :on_ground(_) and moves.has(:step(game.baker)) { return :step(game.baker) }
 
   best = moves.min_by(move => {
     outlook = atlas.outlook(game.after(move))

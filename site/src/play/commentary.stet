@@ -60,7 +60,8 @@ pub table crust_words(crust: Crust) -> Str {
   :eaten        => "Eaten"
 }
 
-// The last word on a bout that has ended. Par only counts against the computer's goose, and without the crust.
+// The last word on a bout that has ended. Par only counts against the computer's goose, and without
+// the crust.
 pub fn epilogue(bout: Bout, par: Int?) -> Text {
   if bout.game.is_draw() { return "{cold_bread}. {draw_words(bout.game)}" }
   if bout.game.winner() == :goose {

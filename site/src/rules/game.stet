@@ -122,15 +122,18 @@ pub fn Game.crust_corner(self) -> Corner? {
 pub fn Game.is_lured(self) -> Bool {
   claim result == (@crust is :on_ground(crust) and can_reach(@village, @goose, crust))
 
-  @crust is :on_ground(crust) and Trail(@village, crust).steps_from(@goose) is not none
+  @lure() is not none
 }
 
-// Whether the crust leaves the goose free to take this street.
-fn Game.lets_goose_step(self, to: Corner) -> Bool {
-  :on_ground(crust) = @crust else return true
-  if crust == @goose { return false }
-  trail = Trail(@village, crust)
-  to == @baker or trail.steps_from(@goose) is none or trail.leads(@goose, to)
+// The ways to the crust, if the goose is lured.
+fn Game.lure(self) -> Trail? {
+  trail = Trail(@village, try @crust_corner())
+  if trail.steps_from(@goose) is none { none } else { trail }
+}
+
+// The lure has no say in the baker's moves.
+fn Game.binding_lure(self) -> Trail? {
+  if @turn == :goose { @lure() } else { none }
 }
 
 pub fn Game.allows(self, move: Move) -> Bool {
@@ -183,23 +186,32 @@ pub fn Game.allows(self, move: Move) -> Bool {
   // Anyone but a lured goose may wait.
   claim if not @is_over() and move == :wait { result == is_free }
 
+  @permits(move, @binding_lure())
+}
+
+// It's given the lure so that a list of moves needs that worked out only once.
+fn Game.permits(self, move: Move, lure: Trail?) -> Bool {
   if @is_over() { return false }
+  if lure is some(trail) {
+    if @goose == trail.goal { return move == :eat }
+    :step(to) = move else return false
+    return @village.street_between(@goose, to).is_passable
+      and (to == @baker or trail.leads(@goose, to))
+  }
+
   match move {
-    :step(to) => to != @goose
-      and @village.street_between(@mover(), to).is_passable
-      and (@turn == :baker or @lets_goose_step(to))
+    :step(to) => to != @goose and @village.street_between(@mover(), to).is_passable
     :step_and_shut(to) =>
       @turn == :baker and to != @goose and @village.street_between(@baker, to) == :open_gate
-    :toss(to) => @turn == :baker
-      and @crust == :in_basket
-      and to != @baker
-      and to != @goose
-      and @village.is_within_two_steps(@baker, to)
-    :honk(lane) => @turn == :goose and @village.street(lane) == :shut_gate and not @is_lured()
-    :eat => @turn == :goose and @crust == :on_ground(@goose)
-    :wait => @turn == :baker or not @is_lured()
+    :toss(to) =>
+      @has_toss() and to != @baker and to != @goose and @village.is_within_two_steps(@baker, to)
+    :honk(lane) => @turn == :goose and @village.street(lane) == :shut_gate
+    :eat => false
+    :wait => true
   }
 }
+
+fn Game.has_toss(self) -> Bool { @turn == :baker and @crust == :in_basket }
 
 // Returns false, and changes nothing, if the move isn't allowed.
 pub fn Game.play(edit self, move: Move) -> Bool {
@@ -334,17 +346,17 @@ pub fn Game.moves(self) -> List<Move> {
   claim result.is_empty() == @is_over()
 
   proof grid.lists_are_complete()
-  has_crust = @turn == :baker and @crust == :in_basket
-  candidates(grid.neighbors[@mover()], @village.lanes_with(:shut_gate), has_crust)
-    .filter(move => @allows(move))
+  lure = @binding_lure()
+  candidates(grid.neighbors[@mover()], @village.lanes_with(:shut_gate), @has_toss())
+    .filter(move => @permits(move, lure))
 }
 
-fn candidates(corners: [Corner], gates: [Lane], has_crust: Bool) -> List<Move> {
+fn candidates(corners: [Corner], gates: [Lane], has_toss: Bool) -> List<Move> {
   claim every to in corners { result.has(:step(to)) and result.has(:step_and_shut(to)) }
   claim every lane in gates { result.has(:honk(lane)) }
   claim result.has(:eat) and result.has(:wait)
   claim every to: Corner {
-    if has_crust { result.has(:toss(to)) }
+    if has_toss { result.has(:toss(to)) }
   }
 
   var moves = List<Move>()
@@ -353,7 +365,7 @@ fn candidates(corners: [Corner], gates: [Lane], has_crust: Bool) -> List<Move> {
   for lane in gates { moves.push(:honk(lane)) }
 
   moves.extend([:eat, :wait])
-  if has_crust {
+  if has_toss {
     for to in 0..grid.corner_count { moves.push(:toss(to)) }
   }
 

@@ -1,7 +1,7 @@
-// How soon the goose can force a catch from one corner, allowing for a crust on the ground.
+// How soon the goose can force a catch, allowing for a crust on the ground.
 //
 // A lured goose gets nearer the crust on each turn, and once it has eaten, the solver's answers
-// hold again. So this starts from those, and works outward from the crust to where the goose is.
+// hold again. So this starts from those, and works outward from the crust as far as the goose.
 import ./deliveries { Fed, after_visit, everybody, fed_count }
 import ./game { turn_limit }
 import ./grid { Corner, corner_count }
@@ -18,16 +18,22 @@ pub type Turns = Int where 0 <= it <= turn_limit
 // by where the baker is.
 type Sheet = List<List<Turns?>>
 
+// It has a sheet for each of the goose's corners that it covers, and the others are empty.
 pub type Timetable {
-  pub readonly solution: read Solution,
+  pub readonly village: ProofOnly<Village>,
   pub readonly crust: Corner?,
-  pub readonly goose: Corner,
-  sheet: Sheet,
+  sheets: List<Sheet>,
 }
-  claim is_sheet(@sheet, @solution.village, @crust, @goose)
+  claim are_sheets(@sheets, @village, @crust)
 
 pub spec fn is_enough(turns: Int, fewest: Turns?) -> Bool {
   fewest is some(needed) and needed <= turns
+}
+
+spec fn are_sheets(sheets: [Sheet], village: Village, crust: Corner?) -> Bool {
+  sheets.size == corner_count and every goose: Corner {
+    sheets[goose].is_empty() or is_sheet(sheets[goose], village, crust, goose)
+  }
 }
 
 spec fn is_sheet(sheet: [List<Turns?>], village: Village, crust: Corner?, goose: Corner) -> Bool {
@@ -53,17 +59,26 @@ spec fn is_fewest(
 }
 
 pub fn Timetable.new(solution: Solution, crust: Corner?, goose: Corner) -> Timetable {
-  claim identical(result.solution.village, solution.village)
-  claim result.crust == crust and result.goose == goose
+  claim identical(result.village, solution.village)
+  claim result.crust == crust and result.covers(goose)
 
-  sheet = if crust is some(goal) {
-    lured_sheet(solution, goal, goose)
-  } else {
-    free_sheet(solution, goose)
+  if crust is some(goal) {
+    trail = Trail(solution.village, goal)
+    if trail.steps_from(goose) is some(distance) {
+      return Timetable {
+        village: proof_only(solution.village),
+        crust,
+        sheets: lured_sheets(solution, trail, distance),
+      }
+    }
   }
 
-  Timetable { solution, crust, goose, sheet }
+  var sheets = List<Sheet>.filled(corner_count, [])
+  sheets[goose] = free_sheet(solution, goose)
+  Timetable { village: proof_only(solution.village), crust, sheets }
 }
+
+pub fn Timetable.covers(self, goose: Corner) -> Bool { not @sheets[goose].is_empty() }
 
 fn free_sheet(solution: Solution, goose: Corner) -> Sheet {
   claim is_sheet(result, solution.village, none, goose)
@@ -80,13 +95,10 @@ fn free_turns(solution: Solution, fed: Fed, baker: Corner, goose: Corner) -> Tur
   Turns.of(try solution.turns_to_catch(fed, baker, goose))
 }
 
-fn lured_sheet(solution: Solution, crust: Corner, goose: Corner) -> Sheet {
-  claim is_sheet(result, solution.village, crust, goose)
-
-  trail = Trail(solution.village, crust)
-  distance = trail.steps_from(goose) else return free_sheet(solution, goose)
+// These cover each corner that's no farther than this from the crust.
+fn lured_sheets(solution: Solution, trail: Trail, distance: Size) -> List<Sheet> {
   var sheets = List<Sheet>.filled(corner_count, [])
-  sheets[crust] = meal_sheet(solution, crust)
+  sheets[trail.goal] = meal_sheet(solution, trail.goal)
   for steps in 0..distance {
     for from in 0..corner_count {
       if trail.steps_from(from) == steps + 1 {
@@ -95,7 +107,7 @@ fn lured_sheet(solution: Solution, crust: Corner, goose: Corner) -> Sheet {
     }
   }
 
-  sheets[goose]
+  sheets
 }
 
 // The goose is on the crust, and spends a turn eating it.
@@ -109,7 +121,7 @@ fn meal_sheet(solution: Solution, crust: Corner) -> Sheet {
   }))
 }
 
-// The goose is on its way, and `sheets` has each corner that's a step nearer.
+// The goose is on its way, and `sheets` covers each corner that's a step nearer.
 fn step_sheet(solution: Solution, trail: Trail, sheets: [Sheet], goose: Corner) -> Sheet {
   exits = solution.survey.exits[goose]
   nearer = exits.list.filter(to => trail.leads(goose, to))
@@ -142,21 +154,29 @@ fn best_escape(survey: Survey, sheet: Sheet, fed: Fed, baker: Corner, goose: Cor
 }
 
 // The fewest turns in which the goose, moving next, can force a catch.
-pub fn Timetable.turns_to_catch(self, fed: Fed, baker: Corner) -> Turns? {
+pub fn Timetable.turns_to_catch(self, fed: Fed, baker: Corner, goose: Corner) -> Turns? {
+  require @covers(goose)
   claim every turns: Turns {
-    goose_can_force(@solution.village, @crust, fed, baker, @goose, turns)
-      == is_enough(turns, result)
+    goose_can_force(@village, @crust, fed, baker, goose, turns) == is_enough(turns, result)
   }
 
-  @sheet[fed][baker]
+  @sheets[goose][fed][baker]
 }
 
 // The same, when it's the baker who moves next.
-pub fn Timetable.turns_left(self, fed: Fed, baker: Corner) -> Turns? {
-  claim every turns: Turns {
-    baker_is_cornered(@solution.village, @crust, fed, baker, @goose, turns)
-      == is_enough(turns, result)
+pub fn Timetable.turns_left(
+  self,
+  survey: Survey,
+  fed: Fed,
+  baker: Corner,
+  goose: Corner,
+) -> Turns? {
+  require @covers(goose)
+  claim if survey.describes(@village) {
+    every turns: Turns {
+      baker_is_cornered(@village, @crust, fed, baker, goose, turns) == is_enough(turns, result)
+    }
   }
 
-  best_escape(@solution.survey, @sheet, fed, baker, @goose)
+  best_escape(survey, @sheets[goose], fed, baker, goose)
 }

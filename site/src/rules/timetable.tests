@@ -4,8 +4,7 @@ import ./solver { solve }
 
 // In the hamlet with its gate open, the goose is to move and the baker can't get away.
 fn turns_needed(crust: Corner?, baker: Corner, goose: Corner) -> Turns? {
-  solution = solve(hamlet())
-  Timetable(solution, crust, goose).turns_to_catch(nobody, baker)
+  Timetable(solve(hamlet()), crust, goose).turns_to_catch(nobody, baker, goose)
 }
 
 test "a crust that's out of the goose's reach changes nothing" {

@@ -5,6 +5,7 @@ import ./game { Game, Move }
 import ./grid { Corner, corner_count }
 import ./pursuit { baker_is_cornered, goose_can_force }
 import ./solver { solve }
+import ./survey { Survey }
 import ./timetable { Timetable }
 
 // With the baker on this corner, the goose can force a catch within this many turns, and has that
@@ -53,12 +54,12 @@ pub fn shading(game: Game) -> List<Int?> {
 
   solution = solve(game.village)
   timetable = Timetable(solution, game.crust_corner(), game.goose)
-  List.filled_by(corner_count, corner => trap_at(game, timetable, corner))
+  List.filled_by(corner_count, corner => trap_at(game, solution.survey, timetable, corner))
 }
 
-fn trap_at(game: Game, timetable: Timetable, corner: Corner) -> Int? {
-  proved require identical(timetable.solution.village, game.village)
-  proved require timetable.crust == game.crust_corner() and timetable.goose == game.goose
+fn trap_at(game: Game, survey: Survey, timetable: Timetable, corner: Corner) -> Int? {
+  proved require survey.describes(game.village) and identical(timetable.village, game.village)
+  proved require timetable.crust == game.crust_corner() and timetable.covers(game.goose)
   claim if result is some(turns) { is_trap(game, corner, turns) }
   claim every turns: Size {
     if is_trap(game, corner, turns) { result is some(fewest) and fewest <= turns }
@@ -66,9 +67,9 @@ fn trap_at(game: Game, timetable: Timetable, corner: Corner) -> Int? {
 
   if game.is_over() or corner == game.goose { return none }
   needed = try if corner == game.baker and game.turn == :baker {
-    timetable.turns_left(game.fed, corner)
+    timetable.turns_left(survey, game.fed, corner, game.goose)
   } else {
-    timetable.turns_to_catch(after_visit(game.village, game.fed, corner), corner)
+    timetable.turns_to_catch(after_visit(game.village, game.fed, corner), corner, game.goose)
   }
 
   if needed <= game.turns_left(:goose) { needed } else { none }
