@@ -56,6 +56,7 @@ test "following the hints delivers every loaf, in par" {
   expect tab.count(css(".house.fed")) == 5
   expect tab.texts(css(".verdict")) == ["The baker wins in 20 turns."]
   expect tab.is_visible("The whole village has its bread, right on par.")
+  expect tab.attribute(css(".spare"), "aria-label") == "In the basket"
   expect tab.is_disabled("Hint") and tab.count(css(".move")) == 0
 }
 

@@ -81,7 +81,9 @@ pub fn stop_aiming() { @is_aiming = false }
 pub fn ask_for_hint() {
   if not @bout.awaits_person() { return }
   @last_hint = @adviser.advise(@bout.game)
-  stop_aiming()
+
+  // The ring that it points to has to be on show.
+  @is_aiming = @last_hint?.move is some(:toss(_))
 }
 
 fn play(move: Move) {

@@ -9,7 +9,7 @@ import ./commentary
 pub data Hint { game: Game, move: Move, is_last_resort: Bool = false }
 
 // A move of a winning round, and the turns that the round still takes, counting this one.
-data Leg { move: Move, turns_needed: Int }
+data Leg { move: Move, turns_needed: Int, needs_crust: Bool }
 
 // It remembers the round that it last found. A fresh search on each turn could change its mind for
 // ever, and lead the baker in circles.
@@ -22,27 +22,33 @@ pub fn Adviser.advise(edit self, game: Game) -> Hint {
 
   var atlas = Atlas()
   if game.turn == :goose { return Hint { game, move: goose.choose(game, edit atlas) } }
-  if @planned_move(game) is none { @plan = plan_from(game, edit atlas) }
-  if @planned_move(game) is some(move) { return Hint { game, move } }
+
+  // A remembered round with a toss still to come only stands while none is found without.
+  if @planned(game)?.needs_crust != false { @look_for_round(game, edit atlas, may_toss: false) }
+  if @planned(game) is none and game.crust == :in_basket {
+    @look_for_round(game, edit atlas, may_toss: true)
+  }
+
+  if @planned(game) is some(leg) { return Hint { game, move: leg.move } }
   Hint { game, move: baker.choose(game, 0, edit atlas), is_last_resort: true }
 }
 
 // A position can come round again when it's too late for the round that was found there.
-fn Adviser.planned_move(self, game: Game) -> Move? {
+fn Adviser.planned(self, game: Game) -> Leg? {
   leg = try @plan.get(game.position())
-  if leg.turns_needed <= game.turns_left(:baker) { leg.move } else { none }
+  if leg.turns_needed <= game.turns_left(:baker) { leg } else { none }
 }
 
-// The baker's move in each position along a winning round. It's empty if none is found.
-fn plan_from(start: Game, edit atlas: Atlas) -> Map<Position, Leg> {
-  var plan = Map<Position, Leg>(), game = copy start
-  moves = planner.winning_moves(start) else []
+// If it finds a winning round, it remembers the baker's move in each position along it.
+fn Adviser.look_for_round(edit self, start: Game, edit atlas: Atlas, may_toss: Bool) {
+  moves = planner.search(start, edit atlas, may_toss: may_toss) else return
+  var game = copy start
+  @plan = Map()
   for made, move in moves {
-    plan[game.position()] = Leg { move, turns_needed: moves.size - made }
+    needs_crust = moves[made..].any(later => later is :toss(_))
+    @plan[game.position()] = Leg { move, turns_needed: moves.size - made, needs_crust }
     game = planner.after_reply(game, move, edit atlas)
   }
-
-  plan
 }
 
 pub fn Hint.words(self, can_undo: Bool) -> Text {

@@ -59,7 +59,10 @@ pub fn run(chosen: Action, is_repeat: Bool) {
     :cancel => chase.stop_aiming()
     :honk => honk_nearest_gate()
     :wait => chase.attempt(chase.wait_or_eat)
-    :hint => chase.ask_for_hint()
+    :hint => {
+      chase.ask_for_hint()
+      move_targets.focus_a_toss()
+    }
     :undo => chase.undo()
   }
 }

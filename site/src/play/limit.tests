@@ -141,7 +141,11 @@ test "while drawing, the goose has all 60 turns, and the chase keeps its own cou
 
 test "a hint says that no win was found once the round no longer fits" {
   set_time_limit(2m)
-  tab = open_after_waits(40)
+  tab = open_after_waits(35)
+
+  // The crust would make a shorter round, so the goose eats it and goes back to the pond.
+  play(tab, ["Toss", "Toss the crust to B3"])
+  press_each(tab, "zsasssdse")
   tab.click("Hint")
   expect tab.is_visible("Hint: Step southeast.")
   press_each(tab, "ss")

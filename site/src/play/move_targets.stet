@@ -39,7 +39,8 @@ fn toss_ring(to: Corner) -> HtmlName { "toss-{grid.name(to)}" }
 // Saves someone at the keyboard from tabbing all the way back to the map.
 pub fn focus_a_toss() {
   if not chase.is_aiming { return }
-  if chase.bout.game.moves().first_where(move => move is :toss(_)) is some(:toss(to)) {
+  tosses = chase.bout.game.moves().filter(move => move is :toss(_))
+  if tosses.min_by(move => chase.hint?.move != move) is some(:toss(to)) {
     Window.focus(toss_ring(to))
   }
 }
