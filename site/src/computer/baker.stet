@@ -1,9 +1,10 @@
 // The computer's baker. A perfect one would circle a loop for ever, so this one gets careless as
 // his bread cools, and that's the goose's chance.
 import ../rules/game { Game, Move }
-import ../rules/grid
-import ./atlas { Atlas }
+import ../rules/grid { Corner }
+import ./atlas { Atlas, Outlook }
 import ./routes { distances, hungry_doors, unreachable }
+import ./sitter
 
 const keenest_foresight = 6
 const turns_to_lose_foresight = 2
@@ -18,21 +19,40 @@ pub fn foresight(idle_turns: Size) -> Int {
 }
 
 // He keeps out of the traps that he notices, heads for the nearest door, and shuts a gate if that
-// holds the goose up and costs him nothing.
-pub fn choose(game: Game, idle_turns: Size, edit atlas: Atlas) -> Move {
+// holds the goose up and costs him nothing. He tosses the crust to get out of a trap, or to get
+// round a goose that's sitting at `post`.
+pub fn choose(game: Game, idle_turns: Size, edit atlas: Atlas, post: Corner? = none) -> Move {
   require game.turn == :baker and not game.is_over()
 
   // A move that was refused would leave the person waiting for ever.
   claim game.allows(result)
 
-  best = game.moves().filter(move => move is not :toss(_)).min_by(move => {
+  if post is some(corner) and sitter.way_round(game, corner) is some(move) and game.allows(move) {
+    // While the goose is drawn off, he has no time to be careful.
+    is_racing = move is :toss(_) or game.is_lured() or game.goose != corner
+    if is_racing or fright(atlas.outlook(game.after(move)), idle_turns) == 0 { return move }
+  }
+
+  moves = game.moves()
+  best = moves.filter(move => move is not :toss(_)).min_by(move => {
     next = game.after(move)
     outlook = atlas.outlook(next)
-    fright = outlook.catch_in.map(turns => max(0, foresight(idle_turns) + 1 - turns)) else 0
-    (fright, doors_cut_off(next), next.loaves, way_to_next_door(next), -outlook.lead)
-  })
+    (
+      fright(outlook, idle_turns),
+      doors_cut_off(next),
+      next.loaves,
+      way_to_next_door(next),
+      -outlook.lead,
+    )
+  }) else panic("waiting is always allowed")
 
-  best else panic("waiting is always allowed")
+  if fright(atlas.outlook(game.after(best)), idle_turns) == 0 { return best }
+  moves.first_where(move => move is :toss(_) and atlas.outlook(game.after(move)).catch_in is none)
+    else best
+}
+
+fn fright(outlook: Outlook, idle_turns: Size) -> Int {
+  outlook.catch_in.map(turns => max(0, foresight(idle_turns) + 1 - turns)) else 0
 }
 
 // The doors that he can't reach unless the goose chooses to open a gate.

@@ -1,5 +1,9 @@
-import ../rules/samples { hamlet, played }
-import ../rules/village { Village }
+import random { Rng }
+import ../play/bout { Bout }
+import ../rules/postcode
+import ../rules/samples { generated, hamlet, played, town }
+import ../rules/village { Village, bakery }
+import ./goose
 
 fn choice(game: Game, idle_turns: Size) -> Move {
   var atlas = Atlas()
@@ -27,4 +31,86 @@ test "he doesn't shut himself off from a house just to hold the goose up" {
   samples.pave(edit village, [0, 6, 13, 14, 15, 16, 17, 18, 25])
   village.set_street(samples.lane(14, 15), :open_gate)
   expect choice(Game(village), 20) == :step(14)
+}
+
+fn move_baker(edit bout: Bout, edit atlas: Atlas) {
+  expect bout.play(choose(bout.game, bout.idle_turns(), edit atlas, post: bout.goose_post()))
+}
+
+// It catches him if it can, and otherwise heads for its post whenever it's free, and waits there.
+fn sitters_move(game: Game, post: Corner, edit rng: Rng) -> Move {
+  moves = game.moves()
+  if moves.has(:step(game.baker)) { return :step(game.baker) }
+  costs = distances(game.village, post, unreachable)
+  ways =
+    moves.filter(move => game.is_lured() or (move is :step(to) and costs[to] < costs[game.goose]))
+  rng.choice(ways) else :wait
+}
+
+test "he beats a goose that sits on a doorstep or at the pond, nine times out of ten" {
+  set_time_limit(8m)
+  var rng = random.new(1), wins = List.filled(village.landmark_count, 0)
+  for place in generated() {
+    var atlas = Atlas()
+    for landmark, post in place.sites {
+      if landmark == bakery { continue }
+      var bout = Bout(place, :goose)
+      while not bout.game.is_over() {
+        move_baker(edit bout, edit atlas)
+        if not bout.game.is_over() { expect bout.play(sitters_move(bout.game, post, edit rng)) }
+      }
+
+      if bout.game.winner() == :baker { wins[landmark] += 1 }
+    }
+  }
+
+  for landmark, count in wins { expect landmark == bakery or count >= 18 }
+}
+
+test "a goose that follows its hints catches him at least four times out of ten" {
+  set_time_limit(8m)
+  var catches = 0, tosses = 0
+  for place in generated() {
+    var bout = Bout(place, :goose), atlas = Atlas()
+    while not bout.game.is_over() {
+      move_baker(edit bout, edit atlas)
+      if not bout.game.is_over() { expect bout.play(goose.choose(bout.game, edit atlas)) }
+    }
+
+    if bout.game.winner() == :goose { catches += 1 }
+    if bout.game.crust != :in_basket { tosses += 1 }
+  }
+
+  expect catches >= 8 and tosses > 0
+}
+
+// The goose waits whenever it may, and otherwise tries every move but a catch.
+fn expect_win_against_waiting(take start: Bout, edit atlas: Atlas) {
+  var bout = start
+  move_baker(edit bout, edit atlas)
+  if bout.game.winner() == :baker { return }
+  moves = bout.game.moves().filter(move => move != :step(bout.game.baker))
+  expect not moves.is_empty()
+  for move in moves {
+    if moves.has(:wait) and move != :wait { continue }
+    var next = copy bout
+    expect next.play(move)
+    expect_win_against_waiting(next, edit atlas)
+  }
+}
+
+test "he gets past a goose that waits whenever it may, whichever way it goes to the crust" {
+  place = postcode.decode("fdFADUPFVQVQFJRQBJVEFRQmZElURRQE") else panic("it's a whole village")
+  var atlas = Atlas()
+  expect_win_against_waiting(Bout(place, :goose), edit atlas)
+}
+
+test "he keeps his crust if a sitting goose isn't in his way" {
+  var bout = Bout(town(), :goose), atlas = Atlas()
+  while not bout.game.is_over() {
+    move_baker(edit bout, edit atlas)
+    _ = bout.play(:wait)
+  }
+
+  expect bout.game.winner() == :baker and bout.game.crust == :in_basket
 }

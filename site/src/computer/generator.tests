@@ -1,3 +1,5 @@
+import ../rules/samples
+
 test "a generated village is joined up, has its gates open, and can be won" {
   set_time_limit(2m)
   village = generate(each(1, 2, 3, 4_294_967_295))
@@ -10,4 +12,5 @@ test "a seed always gives the same village, and another seed gives another" {
   set_time_limit(2m)
   village = generate(1)
   expect generate(1) == village and generate(2) != village
+  expect village == samples.generated()[1]
 }

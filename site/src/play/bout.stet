@@ -1,5 +1,7 @@
 // A game together with who is playing it and how it has gone so far.
 import ../rules/game { Game, Move, Role }
+import ../rules/grid { Corner }
+import ../rules/trail { Trail }
 import ../rules/village { Village }
 
 // The roles that people are playing. The computer takes any other.
@@ -114,6 +116,21 @@ fn Bout.last_turn_by_person(self) -> Int? {
 // The turns that the baker has had since his last delivery.
 pub fn Bout.idle_turns(self) -> Size {
   @turns.count(turn => turn.before.turn == :baker and turn.before.loaves == @game.loaves)
+}
+
+// The corner where the goose last waited, unless it has since chosen a step that doesn't lead back.
+pub fn Bout.goose_post(self) -> Corner? {
+  var post: Corner? = none
+  for turn in @turns {
+    game = turn.before
+    if game.turn == :baker or game.is_lured() { continue }
+    if turn.move == :wait { post = game.goose }
+    if turn.move is :step(to) and post is some(corner) {
+      if not Trail(game.village, corner).leads(game.goose, to) { post = none }
+    }
+  }
+
+  post
 }
 
 pub fn Turn.is_delivery(self) -> Bool { @before.after(@move).loaves < @before.loaves }

@@ -49,3 +49,12 @@ test "undo opens the gate again, and puts the loaf back in the basket" {
   expect undone(:both, moves).game.village.lanes_with(:shut_gate) == [lane(14, 15)]
   expect undone(:baker, moves[..2]).game == Game(hamlet())
 }
+
+test "the goose's post is where it last waited, until it chooses to go somewhere else" {
+  lured: List<Move> = [:wait, :wait, :toss(16), :step(16), :wait, :eat, :wait]
+  expect bout_after(:both, [:wait, :step(16)]).goose_post() is none
+  expect bout_after(:both, lured).goose_post() == 17
+  expect bout_after(:both, lured + [Move.step(17)]).goose_post() == 17
+  expect bout_after(:both, lured + [Move.wait]).goose_post() == 16
+  expect bout_after(:both, lured + [Move.step(15)]).goose_post() is none
+}

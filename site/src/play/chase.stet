@@ -103,7 +103,7 @@ task computer_turn {
 fn computer_choice() -> Move {
   var atlas = Atlas()
   match @bout.game.turn {
-    :baker => baker.choose(@bout.game, @bout.idle_turns(), edit atlas)
+    :baker => baker.choose(@bout.game, @bout.idle_turns(), edit atlas, post: @bout.goose_post())
     :goose => goose.choose(@bout.game, edit atlas)
   }
 }

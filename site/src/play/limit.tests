@@ -1,6 +1,8 @@
 // "Each side has 60 turns", as the page shows it.
 import test_tabs { BrowserTab, css, open_tab, wait }
-import ../screen { expect_only, pieces, play, press_each, shaded }
+import ../rules/samples { hamlet }
+import ../rules/village { pond }
+import ../screen { expect_only, open_village, pieces, play, press_each, shaded }
 
 with test_tabs
 
@@ -89,9 +91,12 @@ test "a honk on the last turn opens its gate, and doesn't look like a win" {
   expect_draw(tab, "5 loaves")
 }
 
-test "a goose that never leaves the pond draws, and the computer's baker stops" {
+test "a house that's cut off means a draw, and the computer's baker stops" {
   set_time_limit(2m)
-  tab = open_tab("/?village=fdFADUPFVQVQFJRQBJVEFRQmZElURRQE")
+  var village = hamlet()
+  village.move_landmark(0, 31)
+  village.move_landmark(pond, 30)
+  tab = open_village(village)
   play(tab, ["Mute", "Goose"] + List<Str>.filled(59, "Wait"))
   expect tab.is_visible("Your move, goose")
   tab.click("Wait")

@@ -82,3 +82,30 @@ pub fn wandered(seed: u32, turns: MoveCount) -> Game {
 
   game
 }
+
+// What the generator makes of the seeds from 0 to 19, which would be slow to work out in each test.
+pub fn generated() -> List<Village> {
+  codes = [
+    "XCcaAPfVBQVUFVYRIRVBVYhQZVYAEERE",
+    "VFTDdSfEVAFBUhRElhBRRUURSkEVSFUV",
+    "GdZbCLTSFRRRFRSBJRUBVkVRkEAURJVB",
+    "CFTXAPcVYElEFRBFBBVQZEWQWlVRAFFQ",
+    "TMbCOQGRIFFhBVARQUUEGVFQRVQllWEF",
+    "cMeATJRFUBlFVhUWQRERBUEAVRJhFRCV",
+    "AFDcNQaEFlQlBBFBUWUkUVURQAEUhlVU",
+    "WCLfTHbURQlVgVkFQRUZVUgUVQEAEYRF",
+    "cNFfBXDBRZUEZFFhFUUAGVUQlVBRJQAV",
+    "BFdNJRZEBUFYFZRQUJFQJFWlVBAFAVUV",
+    "GdLUZDIRFlWFAlBQVQUVQJRlBBlUAFVE",
+    "fdFADUPFVQVQFJRQBJVEFRQmZElURRQE",
+    "MVafXHDRBUFWRhVFSUQFFUVYAkQUkREU",
+    "CaFZdHQZRARFUFFEQUUYBVUmVEGUFURC",
+    "FTYcAKCZRQVARBQBgFVkVVUAYFGRQkVV",
+    "TfECMHVBEUFBUlUSUlZUQAVQEVARZZUU",
+    "AFfCQcTEFEVZRlUCBBFRJBVBUJUUFBhV",
+    "TAFfbWDUVEUFRQFWFWGVEAREBUlRYYQU",
+    "fcJLTAXlEFVBVAhJUBUZQpVFVAFFUQEF",
+    "GTbfWLIVBhFEEUBUFVGAZhFVVZBQAWFF",
+  ]
+  codes.map(code => postcode.decode(code) else panic("it's a whole village"))
+}
