@@ -31,6 +31,22 @@ span {
   font: 700 max(8px, 1.45cqw) / 1.35 var(--font-sans);
 }
 
+span[data-side] { bottom: auto; }
+span[data-side="left"] { right: calc(50% + 3.7cqw); }
+span[data-side="right"] { left: calc(50% + 3.7cqw); }
+span[data-side="below"] { top: calc(50% + 3.8cqw); }
+span[data-side="above"] { bottom: calc(50% + 4.9cqw); }
+
+/* With no room on either side, a small map has only a dot at the foot of the gate. */
+@container (width < 550px) {
+  span:not([data-side]) {
+    bottom: 1.4cqw;
+    padding: 0.8cqw;
+    border-radius: 50%;
+    font-size: 0;
+  }
+}
+
 @keyframes arrive {
   from { opacity: 0; }
 }

@@ -2,15 +2,17 @@
 import ../map/layout { Point, middle, position }
 import ../map/target { Target }
 import ../rules/game { Game, Move }
-import ../rules/grid { Corner }
+import ../rules/grid { Corner, Lane, lane_between }
 import ../rules/traps { leaves_baker_trapped }
 import ./chase
 import ./commentary
+import ./tags
 
 pub view MoveTargets() {
   if not chase.bout.awaits_person() { return }
 
   game = chase.bout.game
+  sides = tags.sides(game, game.moves().filter_map(move => gate_of(game, move)))
 
   for move in game.moves() key commentary.label(game, move) {
     if (move is :toss(_)) != chase.is_aiming { continue }
@@ -28,9 +30,18 @@ pub view MoveTargets() {
       aria-description={if is_risky { commentary.caution }}
       on.click={chase.attempt(move)}
     >
-      if move is :step_and_shut(_) { <span>"Shut"</span> }
-      if move is :honk(_) { <span>"Honk"</span> }
+      if gate_of(game, move) is some(gate) {
+        <span data-side={sides.get(gate)?.name}>if move is :honk(_) { "Honk" } else { "Shut" }</span>
+      }
     </Target>
+  }
+}
+
+fn gate_of(game: Game, move: Move) -> Lane? {
+  match move {
+    :step_and_shut(to) => lane_between(game.baker, to)
+    :honk(lane) => lane
+    else => none
   }
 }
 
