@@ -16,6 +16,7 @@ type Chart {
   // These are by the crust's corner.
   timetables: Map<Corner, Timetable> = Map(),
 }
+  claim every _, timetable in @timetables { identical(timetable.village, @solution.village) }
 
 pub type Atlas { charts: Map<Village, Chart> }
 

@@ -31,7 +31,9 @@ pub view MoveTargets() {
       on.click={chase.attempt(move)}
     >
       if gate_of(game, move) is some(gate) {
-        <span data-side={sides.get(gate)?.name}>if move is :honk(_) { "Honk" } else { "Shut" }</span>
+        <span data-side={sides.get(gate)?.name}>
+          if move is :honk(_) { "Honk" } else { "Shut" }
+        </span>
       }
     </Target>
   }

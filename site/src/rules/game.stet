@@ -346,9 +346,19 @@ pub fn Game.moves(self) -> List<Move> {
   claim result.is_empty() == @is_over()
 
   proof grid.lists_are_complete()
+  proof someone_can_always_move(self)
   lure = @binding_lure()
   candidates(grid.neighbors[@mover()], @village.lanes_with(:shut_gate), @has_toss())
     .filter(move => @permits(move, lure))
+}
+
+proof fn someone_can_always_move(game: Game) {
+  claim game.is_over()
+    or game.allows(:wait)
+    or game.allows(:eat)
+    or any to: Corner { game.allows(:step(to)) }
+
+  if game.lure() is some(ways) and game.goose != ways.goal { trail.a_way_goes_on(ways, game.goose) }
 }
 
 fn candidates(corners: [Corner], gates: [Lane], has_toss: Bool) -> List<Move> {

@@ -5,11 +5,13 @@
 import ./deliveries { Fed, after_visit, everybody, fed_count }
 import ./game { turn_limit }
 import ./grid { Corner, corner_count }
-import ./pursuit { baker_is_cornered, goose_can_force }
+import ./pursuit { baker_is_cornered, goose_can_force, obeys }
 import ./solver { Solution }
 import ./survey { Survey }
-import ./trail { Trail, can_reach, is_a_step_nearer }
+import ./trail { Trail, can_reach, no_step_leads_into_reach }
 import ./village { Village }
+
+part timetable_lemmas
 
 // No game lasts long enough for a slower catch to count.
 pub type Turns = Int where 0 <= it <= turn_limit
@@ -71,6 +73,8 @@ pub fn Timetable.new(solution: Solution, crust: Corner?, goose: Corner) -> Timet
         sheets: lured_sheets(solution, trail, distance),
       }
     }
+
+    proof a_crust_out_of_reach_changes_nothing(trail)
   }
 
   var sheets = List<Sheet>.filled(corner_count, [])
@@ -92,17 +96,36 @@ fn free_sheet(solution: Solution, goose: Corner) -> Sheet {
 fn free_turns(solution: Solution, fed: Fed, baker: Corner, goose: Corner) -> Turns? {
   claim is_fewest(result, solution.village, none, fed, baker, goose)
 
-  Turns.of(try solution.turns_to_catch(fed, baker, goose))
+  fewest = try solution.turns_to_catch(fed, baker, goose)
+  prove every turns: Turns {
+    if fewest <= turns {
+      goose_can_force(solution.village, none, fed, baker, goose, turns)
+    }
+  } by {
+    solver.more_turns_lose_nothing(solution.village, fewest, turns)
+  }
+
+  Turns.of(fewest)
 }
 
 // These cover each corner that's no farther than this from the crust.
 fn lured_sheets(solution: Solution, trail: Trail, distance: Size) -> List<Sheet> {
+  proved require identical(trail.village, solution.village)
+  claim are_sheets(result, solution.village, trail.goal) and reach_to(result, trail, distance)
+
   var sheets = List<Sheet>.filled(corner_count, [])
   sheets[trail.goal] = meal_sheet(solution, trail.goal)
   for steps in 0..distance {
+    invariant are_sheets(sheets, solution.village, trail.goal) and reach_to(sheets, trail, steps)
+
     for from in 0..corner_count {
+      invariant are_sheets(sheets, solution.village, trail.goal) and reach_to(sheets, trail, steps)
+      invariant every done: Corner {
+        if done < from and trail.steps_from(done) == steps + 1 { not sheets[done].is_empty() }
+      }
+
       if trail.steps_from(from) == steps + 1 {
-        sheets[from] = step_sheet(solution, trail, sheets, from)
+        sheets[from] = step_sheet(solution.survey, trail, sheets, from)
       }
     }
   }
@@ -110,43 +133,126 @@ fn lured_sheets(solution: Solution, trail: Trail, distance: Size) -> List<Sheet>
   sheets
 }
 
+spec fn reach_to(sheets: [Sheet], trail: Trail, distance: Int) -> Bool {
+  sheets.size == corner_count and every goose: Corner {
+    if trail.steps_from(goose) is some(steps) and steps <= distance { not sheets[goose].is_empty() }
+  }
+}
+
 // The goose is on the crust, and spends a turn eating it.
 fn meal_sheet(solution: Solution, crust: Corner) -> Sheet {
   claim is_sheet(result, solution.village, crust, crust)
 
   free = free_sheet(solution, crust)
-  List.filled_by(fed_count, fed => List.filled_by(corner_count, baker => {
-    if fed == everybody { return none }
-    Turns.of(1 + try best_escape(solution.survey, free, u8(fed), baker, crust))
-  }))
+  village: ProofOnly<Village> = proof_only(solution.village)
+  List.filled_by(
+    fed_count,
+    fed => List.filled_by(
+      corner_count,
+      baker => meal_turns(solution.survey, free, u8(fed), baker, crust, village),
+    ),
+  )
+}
+
+fn meal_turns(
+  survey: Survey,
+  free: Sheet,
+  fed: Fed,
+  baker: Corner,
+  crust: Corner,
+  village: ProofOnly<Village>,
+) -> Turns? {
+  proved require survey.describes(village) and is_sheet(free, village, none, crust)
+  claim is_fewest(result, village, crust, fed, baker, crust)
+
+  if fed == everybody { return none }
+  Turns.of(1 + try best_escape(survey, free, fed, baker, crust, village, proof_only(none)))
 }
 
 // The goose is on its way, and `sheets` covers each corner that's a step nearer.
-fn step_sheet(solution: Solution, trail: Trail, sheets: [Sheet], goose: Corner) -> Sheet {
-  exits = solution.survey.exits[goose]
-  nearer = exits.list.filter(to => trail.leads(goose, to))
-  List.filled_by(fed_count, fed => List.filled_by(corner_count, baker => {
-    if fed == everybody { return none }
-    if exits.set.has(baker) { return 1 }
-    Turns.of(1 + try best_step(solution.survey, sheets, u8(fed), baker, nearer))
-  }))
+fn step_sheet(survey: Survey, trail: Trail, sheets: [Sheet], goose: Corner) -> Sheet {
+  proved require survey.describes(trail.village) and are_sheets(sheets, trail.village, trail.goal)
+  proved require trail.steps_from(goose) is some(steps)
+    and steps > 0
+    and reach_to(sheets, trail, steps - 1)
+  claim is_sheet(result, trail.village, trail.goal, goose)
+
+  nearer = survey.exits[goose].list.filter(to => trail.leads(goose, to))
+  prove are_ways(nearer, trail.village, trail.goal, goose)
+  prove every to in nearer { is_sheet(sheets[to], trail.village, trail.goal, to) }
+  List.filled_by(
+    fed_count,
+    fed => List.filled_by(
+      corner_count,
+      baker => step_turns(survey, sheets, nearer, u8(fed), baker, goose, trail.village, trail.goal),
+    ),
+  )
 }
 
-// The turns that the goose still needs after the best of these steps.
-fn best_step(survey: Survey, sheets: [Sheet], fed: Fed, baker: Corner, steps: [Corner]) -> Turns? {
+// These are just the steps that the crust leaves the goose.
+spec fn are_ways(ways: [Corner], village: Village, crust: Corner, goose: Corner) -> Bool {
+  crust != goose and every to: Corner {
+    ways.has(to) == (village.is_within_a_step(goose, to) and obeys(village, crust, goose, to))
+  }
+}
+
+fn step_turns(
+  survey: Survey,
+  sheets: [Sheet],
+  ways: [Corner],
+  fed: Fed,
+  baker: Corner,
+  goose: Corner,
+  village: ProofOnly<Village>,
+  crust: Corner,
+) -> Turns? {
+  proved require survey.describes(village) and are_ways(ways, village, crust, goose)
+  proved require sheets.size == corner_count
+    and every to in ways { is_sheet(sheets[to], village, crust, to) }
+  claim is_fewest(result, village, crust, fed, baker, goose)
+
+  if fed == everybody { return none }
+  if survey.exits[goose].set.has(baker) { return 1 }
   var fewest: Turns? = none
-  for to in steps {
-    turns = best_escape(survey, sheets[to], fed, baker, to) else continue
-    fewest = min(turns, fewest else turns)
+  for at, to in ways {
+    invariant every turns: Turns {
+      is_enough(turns, fewest)
+        == any tried in ways[..at] { baker_is_cornered(village, crust, fed, baker, tried, turns) }
+    }
+
+    needed =
+      best_escape(survey, sheets[to], fed, baker, to, village, proof_only(crust)) else continue
+    fewest = min(needed, fewest else needed)
   }
 
-  fewest
+  Turns.of(1 + try fewest)
 }
 
 // The turns that the goose needs if the baker moves next, and holds out as long as he can.
-fn best_escape(survey: Survey, sheet: Sheet, fed: Fed, baker: Corner, goose: Corner) -> Turns? {
+fn best_escape(
+  survey: Survey,
+  sheet: Sheet,
+  fed: Fed,
+  baker: Corner,
+  goose: Corner,
+  village: ProofOnly<Village>,
+  crust: ProofOnly<Corner?>,
+) -> Turns? {
+  proved require survey.describes(village) and is_sheet(sheet, village, crust, goose)
+  claim every turns: Turns {
+    baker_is_cornered(village, crust, fed, baker, goose, turns) == is_enough(turns, result)
+  }
+
   var most: Turns = 0
-  for to in survey.exits[baker].list {
+  exits = survey.exits[baker].list
+  for at, to in exits {
+    invariant every turns: Turns {
+      (most <= turns) == every tried in exits[..at] {
+        tried == goose
+          or goose_can_force(village, crust, after_visit(village, fed, tried), tried, goose, turns)
+      }
+    }
+
     if to != goose { most = max(most, try sheet[survey.visits[fed][to]][to]) }
   }
 
@@ -172,11 +278,10 @@ pub fn Timetable.turns_left(
   goose: Corner,
 ) -> Turns? {
   require @covers(goose)
-  claim if survey.describes(@village) {
-    every turns: Turns {
-      baker_is_cornered(@village, @crust, fed, baker, goose, turns) == is_enough(turns, result)
-    }
+  proved require survey.describes(@village)
+  claim every turns: Turns {
+    baker_is_cornered(@village, @crust, fed, baker, goose, turns) == is_enough(turns, result)
   }
 
-  best_escape(survey, @sheets[goose], fed, baker, goose)
+  best_escape(survey, @sheets[goose], fed, baker, goose, @village, proof_only(@crust))
 }

@@ -152,3 +152,22 @@ pub proof fn a_way_goes_on(trail: Trail, from: Corner) {
     }
   }
 }
+
+// Someone who can't reach the goal still can't after a step.
+pub proof fn no_step_leads_into_reach(trail: Trail) {
+  claim can_reach(trail.village, trail.goal, trail.goal)
+  claim every from: Corner {
+    every to: Corner {
+      if trail.village.is_within_a_step(from, to) and can_reach(trail.village, to, trail.goal) {
+        can_reach(trail.village, from, trail.goal)
+      }
+    }
+  } by {
+    if trail.steps_from(to) is some(steps) {
+      prove can_walk(trail.village, to, trail.goal, steps)
+      prove can_walk(trail.village, from, trail.goal, steps + 1)
+    }
+  }
+
+  prove can_walk(trail.village, trail.goal, trail.goal, 0)
+}
