@@ -137,6 +137,9 @@ fn Game.binding_lure(self) -> Trail? {
 }
 
 pub fn Game.allows(self, move: Move) -> Bool {
+  claim terminates
+  claim never panics
+
   // Nothing is allowed once the game is over.
   claim if @is_over() { not result }
 
@@ -313,6 +316,7 @@ fn Game.walk_baker(edit self, to: Corner) {
 // The game as it would be after a move.
 pub fn Game.after(self, move: Move) -> Game {
   require @allows(move)
+  claim terminates
   claim never panics
 
   var next = copy self

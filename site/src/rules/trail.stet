@@ -50,6 +50,9 @@ pub fn Trail.new(village: Village, goal: Corner) -> Trail {
   loop {
     invariant rings.size > 0
     invariant every steps in 0..rings.size { is_ring(rings[steps], village, goal, steps) }
+
+    // This shows that the list can't outgrow its room, so claims that use a trail assume nothing.
+    invariant rings.size + rings[rings.size - 1].room() <= 0x1_0000_0000
     decreases rings[rings.size - 1].room()
 
     last = rings[rings.size - 1]
