@@ -48,7 +48,6 @@ pub fn Trail.new(village: Village, goal: Corner) -> Trail {
 
   var rings: List<CornerSet> = [CornerSet.empty().plus(goal)]
   loop {
-    invariant rings.size > 0
     invariant every steps in 0..rings.size { is_ring(rings[steps], village, goal, steps) }
 
     // This shows that the list can't outgrow its room, so claims that use a trail assume nothing.
@@ -58,7 +57,6 @@ pub fn Trail.new(village: Village, goal: Corner) -> Trail {
     last = rings[rings.size - 1]
     next = widened(village, last)
     if next == last { return Trail { village: proof_only(village), goal, rings } }
-    proof corner_set.growing_takes_room(last, next)
     rings.push(next)
   }
 }
@@ -67,7 +65,6 @@ pub fn Trail.new(village: Village, goal: Corner) -> Trail {
 fn widened(village: Village, corners: CornerSet) -> CornerSet {
   claim every from: Corner { result.has(from) == is_beside(village, from, corners) }
 
-  proof grid.lists_are_complete()
   var wider = corners
   for from in 0..corner_count {
     invariant every c: Corner {
@@ -103,7 +100,6 @@ pub fn Trail.steps_from(self, from: Corner) -> Size? {
     no_walk_leaves_the_rings(self, steps)
   }
 
-  prove @rings[0].has(from) == (from == @goal)
   fewest = try @rings.find_where(ring => ring.has(from))
   prove every steps: Size {
     if fewest <= steps { can_walk(@village, from, @goal, steps) }
@@ -134,10 +130,7 @@ proof fn spare_steps_do_no_harm(village: Village, from: Corner, goal: Corner, fe
   require 0 <= few <= many and can_walk(village, from, goal, few)
   claim can_walk(village, from, goal, many)
 
-  if few < many {
-    spare_steps_do_no_harm(village, from, goal, few, many - 1)
-    prove village.is_within_a_step(from, from)
-  }
+  if few < many { spare_steps_do_no_harm(village, from, goal, few, many - 1) }
 }
 
 // Someone who can reach the goal and isn't there yet can always get nearer.

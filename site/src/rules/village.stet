@@ -68,8 +68,6 @@ pub fn Village.is_within_two_steps(self, from: Corner, to: Corner) -> Bool {
     @is_within_a_step(from, between) and @is_within_a_step(between, to)
   }
 
-  proof grid.lists_are_complete()
-  prove @is_within_a_step(from, from)
   @is_within_a_step(from, to)
     or grid.neighbors[from].any(
       between => @is_within_a_step(from, between) and @is_within_a_step(between, to)
