@@ -1,6 +1,6 @@
 # The Goose and the Baker
 
-A chase through village lanes. The baker has five loaves to deliver in 60 turns, and the goose only has to catch him. He shuts gates to keep his escape loops, and it honks them open. After every move the page solves the chase, and shades the corners that have become traps.
+A chase through village lanes. The baker has five loaves to deliver in 60 turns, and the goose only has to catch him. He shuts gates to keep his escape loops, and it honks them open. He has one crust to lure it away. After every move the page solves the chase, and shades the corners that have become traps.
 
 It's written in Stet, whose pages are experimental. It has been tried only in Chromium.
 
@@ -10,13 +10,14 @@ It's written in Stet, whose pages are experimental. It has been tried only in Ch
 
 ## Playing
 
-- Play the baker or the goose against the computer, or both with a friend. Press a ring to step. Press a gate to go through and shut it, or to honk it open. "How to play" lists the keys. A button keeps the focus while it can't be pressed, as Wait does through the computer's turn, and a held Enter presses it only once.
+- Play the baker or the goose against the computer, or both with a friend. Press a ring to step. Press a gate to go through and shut it, or to honk it open. Press Toss and then a ring to toss the crust. "How to play" lists the keys. A button keeps the focus while it can't be pressed, as Wait does through the computer's turn, and a held Enter presses it only once.
 - The baker starts each chase with one crust. He may spend a turn tossing it to a corner one or two streets away, by a way with no shut gate. It may pass over the goose, but can't land on either of them. It stays there until it's eaten, and never feeds a house.
 - The goose is lured whenever it could walk to the tossed crust. It can't then wait or honk, and has to step along a shortest way there, unless it catches a baker who's a step away. If it starts its turn on the crust it can only eat, and after that it's free.
-- Each side has 60 turns, and a step, a shut, a toss, a honk, a meal and a wait each use one. If the goose's 60th ends without a winner, the bread has gone cold and it's a draw. Undo gives turns back. The tally counts the baker's, and from his 50th until the end the status counts down the goose's.
+- Toss again, or Escape, cancels a toss. T also moves the focus to the rings, where Tab and Enter choose one, and the keys for steps do nothing meanwhile. S eats when Wait has become Eat.
+- Each side has 60 turns, and a step, a shut, a toss, a honk, a meal and a wait each use one. If the goose's 60th ends without a winner, the bread has gone cold and it's a draw. Undo gives turns back, and a toss or a meal too. The tally counts the baker's, and from his 50th until the end the status counts down the goose's.
 - The number on a shaded corner is the fewest turns that the goose would need to catch him there. A corner isn't shaded, nor a move red, if the goose hasn't that many left. While you draw, it has all 60. The number counts on a crust that's on the ground, with the turn that it takes to eat, and not on one in the basket.
 - A hint offers the baker a winning round only if it fits in the turns that he has left, and one with a toss only if it finds none without.
-- **New village** makes up a map on which the computer's goose can be beaten. That can hold the page up for a second or more. Par is the shortest round without the crust that a limited search found, so you may beat it. A win after a toss isn't compared with it. In a drawing with dozens of gates, par or a hint can take two seconds.
+- **New village** makes up a map on which the computer's goose can be beaten. That can hold the page up for a second or more. Par is the shortest round without the crust that a limited search found, so you may beat it. A win after a toss isn't compared with it. In a drawing with dozens of gates, par can take two seconds, and a hint three.
 - **Draw a village** lets you lay streets, hang gates and move the houses, while the traps follow. The address holds the whole map, so a link shares it. The browser keeps your last drawing, but not a game in progress. Any edit replaces that drawing, and undoing the edit brings it back, unless another tab has saved one since.
 - The address changes with the map, so a reload keeps the map however soon it comes. The exception is a burst, since browsers limit how often an address may change. After about 50 changes in 10 seconds, the address is up to half a second behind until the burst eases. Each street of a stroke can count as a change.
 
@@ -26,38 +27,41 @@ It's written in Stet, whose pages are experimental. It has been tried only in Ch
 |-|-|-|
 | Nobody passes a shut gate. | A piece only ever moves along one street, which has no gate or an open one. A gate changes only when the baker shuts it behind him, or the goose spends its turn honking. | That the controls make the move that they name, and each gate is drawn as it stands. |
 | Each house accepts exactly one loaf. | A loaf leaves the basket just when he first reaches a house, and the basket always has one for each house that's still waiting. | That the right house is drawn as fed. |
-| A corner is shaded just when the goose can force a catch there, with the gates as they stand, in the turns that it has left. | For any village and game, the shading marks all such corners and no others, each with the fewest turns. No number runs past the goose's 60th turn, and nothing is shaded once the chase is over. Working it out always finishes, and never panics. | That its answer is what's drawn. |
+| Each turn of a lured goose takes it one step nearer the crust, eats it or catches the baker, and it always has such a move. | All of that. It's lured just when it could walk to the crust, it may take any shortest way or a catch that's a step off, and on the crust it can only eat. | What the status says of it, and that Wait is dimmed or becomes Eat. |
+| The baker has one crust, which goes one or two streets and never feeds a house. | A game starts with it in the basket. He may toss it to just the corners within two streets that no shut gate cuts off, apart from his own and the goose's, and nobody moves as he does. It then stays put until it's eaten, and never goes back in the basket. | That the rings, the map and the tally show it, and that it hides no trap's number. |
+| A corner is shaded just when the goose can force a catch there, with the gates and the crust as they stand, in the turns that it has left. | For any village and game, the shading marks all such corners and no others, each with the fewest turns. No number runs past the goose's 60th turn, and nothing is shaded once the chase is over. Working it out always finishes, and never panics. | That its answer is what's drawn. |
 | Editing a street clears and recomputes all shading. | A tool changes only the lanes that it's used on. Moving a landmark changes no street, and moves no other landmark but one that it changes places with. | The rule itself. Shading is never stored, but derived from the game on show, which while drawing is a new game in that village. Also which lanes a stroke touches, and the drawing's undo. |
-| They take turns, from the bakery and the pond. | A game starts in the village that it was given, with the baker at the bakery and to move, five loaves, and the goose at the pond. Claims say just when a step, a shut, a honk and a wait are allowed, and the list of moves has all of those and no others. | That there's a ring or a button for each listed move, and that a person can't move for the computer. |
+| They take turns, from the bakery and the pond. | A game starts in the village that it was given, with the baker at the bakery and to move, five loaves, and the goose at the pond. Claims say just when a step, a shut, a toss, a honk, a meal and a wait are allowed, and the list of moves has all of those and no others. | That there's a ring or a button for each listed move, and that a person can't move for the computer. |
 | The baker must deliver five loaves, and the goose only has to catch him. | The goose has won just when they share a corner, and the baker just when every house is fed. They can't both win, nobody loses by their own move, and no move is allowed afterward. | What the page says of the ending. |
-| Every chase ends in exactly one of a delivery of all five loaves, a catch or a draw, and nobody gets a 61st turn. | A game starts with no turns taken, each move uses one of the mover's, and neither side can have taken more than 60. It's a draw just when the goose has had its 60th and nobody has won. Until one of the three endings, whoever is to move has a turn left and may wait, and after it no move is allowed. | The tally, the countdown, that the computer stops, and that a draw shows no winner and has no tune. |
-| Undo takes back a person's last move, and the computer's reply. | A bout's history is always a run of allowed moves from a new game. Undo puts back the whole game as it stood before that move, with its gates, loaves and turns. Neither playing nor undoing changes the village that the bout began in. | Which roles a person plays, and that starting over, changing sides and editing all begin from that village. |
-| A move into a trap is marked in red. | A move of the baker's is picked out just when the goose could then force a catch in time, with the gates as he leaves them. None of the goose's is. | That those are the ones whose ring, or Wait button, is marked. |
+| Every chase ends in exactly one of a delivery of all five loaves, a catch or a draw, and nobody gets a 61st turn. | A game starts with no turns taken, each move uses one of the mover's, and neither side can have taken more than 60. It's a draw just when the goose has had its 60th and nobody has won. Until one of the three endings, whoever is to move has a turn left and a move to make, and after it no move is allowed. | The tally, the countdown, that the computer stops, and that a draw shows no winner and has no tune. |
+| Undo takes back a person's last move, and the computer's reply. | A bout's history is always a run of allowed moves from a new game. Undo puts back the whole game as it stood before that move, with its gates, loaves, crust and turns. Neither playing nor undoing changes the village that the bout began in. | Which roles a person plays, and that starting over, changing sides and editing all begin from that village. |
+| A move into a trap is marked in red. | A move of the baker's is picked out just when the goose could then force a catch in time, with the gates and the crust as he leaves them. None of the goose's is. | That those are the ones whose ring, or Wait button, is marked. |
 
-The proofs stop at the page's vars and views. Page tests cover those by reading the whole map back, and comparing it with the proved rules: its shading, streets, gates, houses, pond and pieces. They do that in villages that fill the grid, after each kind of edit, in the middle of a stroke, and at each step of random runs of edits and of moves, whose seeds are fixed.
+The proofs stop at the page's vars and views. Page tests cover those by reading the whole map back, and comparing it with the proved rules: its shading, streets, gates, houses, pond, crust and pieces. They do that in villages that fill the grid, after each kind of edit, in the middle of a stroke, and at each step of random runs of edits and of moves, whose seeds are fixed.
 
-"Force a catch" is defined in [pursuit.stet](site/src/rules/pursuit.stet), and the proofs take that definition as given. Three tests check it against the game's own moves. One plays random games out three turns deep. Another visits every position of a nine-corner village, and sees that its shading follows from the shading a move later. The third plays that village's last seven turns out to the end.
+"Force a catch" is defined in [pursuit.stet](site/src/rules/pursuit.stet), and a shortest way in [trail.stet](site/src/rules/trail.stet). The proofs take those definitions as given. A test checks the second against a separate measure of the streets. Three check the first against the game's own moves, with and without a crust. One plays random games out three turns deep. Another visits every position of a nine-corner village, and sees that its shading follows from the shading a move later. The third plays that village's last seven turns out to the end.
 
-Any move that the computer picks is proved to be allowed. How well it plays is only tested, as are hints and whether their rounds fit, par, the generator, links, the address, the focus, the saved drawing and the warning that something is cut off. `Game.after` checks at run time that the move that it looks ahead to is allowed. Nothing checks how the sounds sound, the colors that the style sheets give, or how long the solver may take.
+Any move that the computer picks is proved to be allowed. How well it plays is only tested, as are hints, whether their rounds fit and when they use the crust, par, the end card, where the gates' tags stand, the generator, links, the address, the focus, the saved drawing and the warning that something is cut off. `Game.after` checks at run time that the move that it looks ahead to is allowed. Nothing checks how the sounds sound, the colors that the style sheets give, or how long the solver may take.
 
 ## Where the brief was silent
 
-- The baker moves first. Either player may wait, since a baker who has shut himself in has no step. He can't open a gate, or walk into the goose.
+- The baker moves first. Anyone but a lured goose may wait, since a baker who has shut himself in has no step. He can't open a gate, or walk into the goose.
 - A honk opens any one gate, however far away.
 - A corner is judged as if the baker had just stepped onto it. On his own turn, the corner that he's on is shaded only if no step saves him.
 - "With the gates as they stand" means that nobody shuts a gate, honks or tosses from then on. So a gate may save him from a shaded corner, and a honk may trap him on a clear one.
 - The fifth loaf wins at once, and the solver knows it. A dead end with the last house in it isn't a trap.
-- A person who sits the goose on a doorstep, or beside the only way to one, can hold out for a draw. The computer's goose always chases.
+- The crust is no sure way past a goose that sits on a doorstep, since it takes a way round and the time to use it. The computer's goose always chases, unless it's lured.
 - A draw is silent. A honk on the goose's last turn opens its gate, but isn't heard or shown over the map, since that's how the goose celebrates a catch.
-- The computer's baker looks less far ahead the longer he goes without a delivery. A perfect one would just circle a loop. The goose's hints only chase him, so in some villages following them ends in a draw.
+- The computer's baker looks less far ahead the longer he goes without a delivery. A perfect one would just circle a loop. He tosses the crust if that gets him clear out of a trap that he has noticed. Once the goose waits, he takes it to be sitting there, and plans the rest of his round past it, with the crust if he needs it. In 300 generated villages he beat a sitting goose in 99% of games, and one that followed its hints caught him in 56%. The goose's hints only chase him, so in some villages following them ends in a draw.
+- A gate's tag stands beside it. Where gates crowd both sides, the tag stays on its gate, and on a phone it's only a dot.
 - Editing the village or changing sides starts the chase over. A village with something cut off, or a house behind a shut gate, gets a warning, and can still be played.
 
 ## The code
 
 | In site/src | |
 |-|-|
-| rules/ | The grid, the village, the game, the solver and the shading, with their claims |
-| computer/ | Both computer players, the search for a winning round, and the generator |
+| rules/ | The grid, the village, the game, the ways to the crust, the solver and the shading, with their claims |
+| computer/ | Both computer players, the searches for a winning round, and the generator |
 | map/ | The SVG picture |
 | play/, draw/, villages/ | The state and controls for chasing, drawing and choosing a village |
 

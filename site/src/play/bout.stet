@@ -88,7 +88,7 @@ pub fn Bout.can_undo(self) -> Bool {
 
 // Takes back a person's last move, along with the computer's reply.
 pub fn Bout.undo(edit self) {
-  // The whole game comes back as it stood then, with its gates, its loaves and its turns.
+  // The whole game comes back as it stood then, with its gates, loaves, crust and turns.
   claim @turns.size <= old @turns.size and @turns == (old @turns)[..@turns.size]
   claim @game == game_after(@turns.size, old @turns, old @game)
   claim @side == old @side and @village() == old @village()
