@@ -8,12 +8,18 @@ It's written in Stet, whose pages are experimental. It has been tried only in Ch
     stet prove && stet test
     stet release        # writes the site to site/dist
 
+## An open question
+
+Should the page also choose for a lured goose that has more than one move? The ticket that has it walk by itself speaks of presses for "the only move on offer", and none of its cases has a choice. A choice can decide the chase, and the shading counts on the goose being free to make it, so it's left to the player.
+
 ## Playing
 
 - Play the baker or the goose against the computer, or both with a friend. Press a ring to step. Press a gate to go through and shut it, or to honk it open. Press Toss and then a ring to toss the crust. "How to play" lists the keys. A button keeps the focus while it can't be pressed, as Wait does through the computer's turn, and a held Enter presses it only once.
 - The baker starts each chase with one crust. He may spend a turn tossing it to a corner one or two streets away, by a way with no shut gate. It may pass over the goose, but can't land on either of them. It stays there until it's eaten, and never feeds a house.
 - The goose is lured whenever it could walk to the tossed crust. It can't then wait or honk, and has to step along a shortest way there, unless it catches a baker who's a step away. If it starts its turn on the crust it can only eat, and after that it's free.
-- Toss again, or Escape, cancels a toss. T also moves the focus to the rings, where Tab and Enter choose one, and the keys for steps do nothing meanwhile. S eats when Wait has become Eat.
+- When a person's lured goose has only one move, the page makes it, after the same pause as the computer's. That includes the meal, and a catch of a baker who stands in its only way. Meanwhile the status says "The goose follows the crust…", and no button or key makes a move. The baker still has his turn in between. If the goose has a choice, of two shortest ways or of a step and a catch, it waits for its player.
+- Undo goes back to the last move that a person chose. It takes back the page's moves since then too, or the page would only make them again.
+- Toss again, or Escape, cancels a toss. T also moves the focus to the rings, where Tab and Enter choose one, and the keys for steps do nothing meanwhile.
 - Each side has 60 turns, and a step, a shut, a toss, a honk, a meal and a wait each use one. If the goose's 60th ends without a winner, the bread has gone cold and it's a draw. Undo gives turns back, and a toss or a meal too. The tally counts the baker's, and from his 50th until the end the status counts down the goose's.
 - The number on a shaded corner is the fewest turns that the goose would need to catch him there. A corner isn't shaded, nor a move red, if the goose hasn't that many left. While you draw, it has all 60. The number counts on a crust that's on the ground, with the turn that it takes to eat, and not on one in the basket.
 - A hint offers the baker a winning round only if it fits in the turns that he has left, and one with a toss only if it finds none without.
