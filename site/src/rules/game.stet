@@ -356,6 +356,28 @@ pub fn Game.moves(self) -> List<Move> {
     .filter(move => @permits(move, lure))
 }
 
+// The move of a lured goose that has the turn and no choice.
+pub fn Game.forced_move(self) -> Move? {
+  claim every move: Move {
+    (result == move) == (@turn == :goose and @is_lured() and is_only_move(self, move))
+  }
+
+  // A meal is always forced.
+  claim if @allows(:eat) { result == :eat }
+
+  // It never passes up a catch.
+  claim if result is some(move) and @allows(:step(@baker)) { move == :step(@baker) }
+
+  if @binding_lure() is none { return none }
+  moves = @moves()
+  first = try moves.first()
+  if moves.all(move => move == first) { first } else { none }
+}
+
+spec fn is_only_move(game: Game, move: Move) -> Bool {
+  every other: Move { game.allows(other) == (other == move) }
+}
+
 proof fn someone_can_always_move(game: Game) {
   claim game.is_over()
     or game.allows(:wait)

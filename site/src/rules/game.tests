@@ -162,3 +162,28 @@ test "a lured goose has just the moves that a separate measure of the streets gi
   expect game.moves()
     == if game.goose == crust { [Move.eat] } else { ways.map(to => Move.step(to)) }
 }
+
+test "a lured goose's only move is forced, whether it's a step, a meal or a catch" {
+  expect played(hamlet(), [:toss(16)]).forced_move() == :step(16)
+  expect played(hamlet(), [:toss(16), :step(16), :wait]).forced_move() == :eat
+  expect played(hamlet(), [:toss(13), :step(16), :step(15)]).forced_move() == :step(15)
+}
+
+test "no move is forced on a lured goose that has two ways, or a step and a catch" {
+  var village = hamlet()
+  expect played(village, [:toss(8), :step(16), :wait, :step(15), :wait]).forced_move() is none
+  village.set_street(lane(14, 15), :shut_gate)
+  expect played(village, [:toss(6), :step(16), :step(13), :step(15), :wait]).forced_move() is none
+}
+
+test "no move is forced on someone who isn't lured, even if they can only wait" {
+  var village = hamlet()
+  for street in [lane(16, 17), lane(8, 14), lane(14, 15), lane(14, 21)] {
+    village.set_street(street, :grass)
+  }
+
+  stranded = played(village, [:toss(6)])
+  expect stranded.moves() == [:wait] and stranded.forced_move() is none
+  village.set_street(lane(13, 14), :grass)
+  expect Game(village).moves() == [:wait] and Game(village).forced_move() is none
+}
