@@ -17,6 +17,9 @@ pub table plays(side: Side, role: Role) -> Bool {
   _      | _      => true
 }
 
+// Whether it's for a person to choose the next move. A lured goose that has only one needs nobody.
+fn chooses(side: Side, game: Game) -> Bool { plays(side, game.turn) and game.forced_move() is none }
+
 pub data Turn { before: Game, move: Move }
 
 pub type Bout {
@@ -59,9 +62,33 @@ pub fn Bout.village(self) -> Village {
   (@turns.first()?.before else @game).village
 }
 
-pub fn Bout.awaits_person(self) -> Bool { not @game.is_over() and plays(@side, @game.turn) }
+pub fn Bout.awaits_person(self) -> Bool { not @game.is_over() and chooses(@side, @game) }
 
 pub fn Bout.awaits_computer(self) -> Bool { not @game.is_over() and not plays(@side, @game.turn) }
+
+// The move that the page is to make for a person's goose.
+pub fn Bout.automatic_move(self) -> Move? {
+  claim result == if @side == :baker { none } else { @game.forced_move() }
+
+  // It uses exactly one of the goose's turns, and then the baker has his.
+  claim if result is some(move) {
+    @game.allows(move)
+      and @game.after(move).turns_taken(:goose) == @game.turns_taken(:goose) + 1
+      and @game.after(move).turns_taken(:baker) == @game.turns_taken(:baker)
+      and @game.after(move).turn == :baker
+  }
+
+  // It never moves the baker, or a goose that isn't lured.
+  claim if result is some(move) {
+    @game.turn == :goose and @game.is_lured() and @game.after(move).baker == @game.baker
+  }
+
+  // Until the end, each turn is for exactly one of a person, the computer and the page.
+  claim [@awaits_person(), @awaits_computer(), result is not none].count(it => it)
+    == if @game.is_over() { 0 } else { 1 }
+
+  if plays(@side, :goose) { @game.forced_move() } else { none }
+}
 
 // Returns false, and changes nothing, if the move isn't allowed.
 pub fn Bout.play(edit self, move: Move) -> Bool {
@@ -81,12 +108,12 @@ pub fn Bout.play(edit self, move: Move) -> Bool {
 }
 
 pub fn Bout.can_undo(self) -> Bool {
-  claim result == any turn in @turns { plays(@side, turn.before.turn) }
+  claim result == any turn in @turns { chooses(@side, turn.before) }
 
   @last_turn_by_person() is not none
 }
 
-// Takes back a person's last move, along with the computer's reply.
+// Takes back a person's last move, along with those that the computer and the page have made since.
 pub fn Bout.undo(edit self) {
   // The whole game comes back as it stood then, with its gates, loaves, crust and turns.
   claim @turns.size <= old @turns.size and @turns == (old @turns)[..@turns.size]
@@ -100,9 +127,7 @@ pub fn Bout.undo(edit self) {
     identical(self, old self)
   }
 
-  claim every at in @turns.size + 1..old @turns.size {
-    not plays(@side, (old @turns)[at].before.turn)
-  }
+  claim every at in @turns.size + 1..old @turns.size { not chooses(@side, (old @turns)[at].before) }
 
   at = @last_turn_by_person() else return
   @game = @turns[at].before
@@ -110,7 +135,7 @@ pub fn Bout.undo(edit self) {
 }
 
 fn Bout.last_turn_by_person(self) -> Int? {
-  @turns.find_last_where(turn => plays(@side, turn.before.turn))
+  @turns.find_last_where(turn => chooses(@side, turn.before))
 }
 
 // The turns that the baker has had since his last delivery.

@@ -35,11 +35,25 @@ test "idle turns count from the last delivery" {
   expect bout_after(:both, [:step(8), :wait, :step(14), :wait, :step(8)]).idle_turns() == 2
 }
 
-test "undo gives back a meal, and then a toss" {
+test "undo gives back a meal, and a toss" {
   moves: List<Move> = [:toss(16), :step(16), :wait, :eat]
   expect bout_after(:both, moves).game.crust == :eaten
   expect undone(:both, moves).game.crust == :on_ground(16)
   expect undone(:baker, moves[..2]).game.crust == :in_basket
+}
+
+test "undo takes back the page's moves along with the person's last" {
+  moves: List<Move> = [:wait, :wait, :toss(16), :step(16), :wait, :eat, :wait]
+  expect undone(:both, moves[..each(3, 4)]) == bout_after(:both, moves[..2])
+  expect undone(:both, moves[..each(5, 6)]) == bout_after(:both, moves[..4])
+  expect undone(:goose, moves) == bout_after(:goose, moves[..1])
+  expect not bout_after(:goose, moves[2..]).can_undo()
+}
+
+test "undo stops at a lured goose's own choice" {
+  side = each(Side.goose, Side.both)
+  moves: List<Move> = [:toss(8), :step(16), :wait, :step(15), :wait, :step(8)]
+  expect undone(side, moves) == bout_after(side, moves[..5])
 }
 
 test "undo opens the gate again, and puts the loaf back in the basket" {

@@ -41,7 +41,7 @@ pub live hint = if @last_hint?.game == @bout.game and @bout.awaits_person() {
 pub var is_aiming = false
 pub live can_toss = @bout.awaits_person() and @bout.game.moves().any(move => move is :toss(_))
 
-// One button and one key serve for both of these.
+// One button stands for both of these, though the goose always eats without a press.
 pub live wait_or_eat = if @bout.game.allows(:eat) { Move.eat } else { Move.wait }
 
 // The village that the page's address stands for.
@@ -98,6 +98,14 @@ task computer_turn {
 
   await sleep(computer_pause)
   play(computer_choice())
+}
+
+task follow_crust {
+  run while @bout.automatic_move() is not none
+  restart on @bout
+
+  await sleep(computer_pause)
+  if @bout.automatic_move() is some(move) { play(move) }
 }
 
 fn computer_choice() -> Move {

@@ -1,7 +1,7 @@
 // The rules are proved of a `Game`. These check that the page shows that game, and that its
 // controls make the moves that they name.
 import random
-import test_tabs { BrowserTab, css }
+import test_tabs { BrowserTab, css, wait }
 import ../rules/grid { Corner }
 import ../rules/samples { hamlet, scribble }
 import ../rules/traps { leaves_baker_trapped, shading }
@@ -42,7 +42,7 @@ fn make_move(tab: BrowserTab, game: Game, move: Move, by_key: Bool) {
   match move {
     :step(to) if by_key => tab.press(heading(game.mover(), to).1)
     :step_and_shut(to) if by_key => tab.press("shift+{heading(game.mover(), to).1}")
-    :wait | :eat if by_key => tab.press("s")
+    :wait if by_key => tab.press("s")
     else => tab.click(control_for(game, move))
   }
 }
@@ -64,17 +64,25 @@ fn expect_rings(tab: BrowserTab, game: Game, moves: [Move]) {
   expect tab.count(css(".risky")) == risky.size
 }
 
+// The page moves a lured goose that has no choice.
+fn needs_no_press(game: Game) -> Bool {
+  game.turn == :goose and game.is_lured() and game.moves().size == 1
+}
+
 fn expect_chase(tab: BrowserTab, game: Game) {
   expect_map(tab, game)
   expect tab.count(css(".basket .gone")) == 5 - game.loaves
   expect (tab.count(css(".spare .gone")) == 0) == (game.crust == :in_basket)
   expect tab.has_text(css(".verdict"), "lured") == (game.is_lured() and not game.is_over())
-  expect_rings(tab, game, game.moves().filter(move => move is not :toss(_)))
+  expect tab.is_visible("The goose follows the crust…") == needs_no_press(game)
+  offered = if needs_no_press(game) { List<Move>() } else { game.moves() }
+  expect_rings(tab, game, offered.filter(move => move is not :toss(_)))
 
   buttons = [
-    ("Wait", game.allows(:wait)),
-    ("Eat", game.allows(:eat)),
-    ("Toss", game.moves().any(move => move is :toss(_))),
+    ("Wait", offered.has(:wait)),
+    ("Eat", false),
+    ("Toss", offered.any(move => move is :toss(_))),
+    ("Hint", not offered.is_empty()),
   ]
   for (name, is_allowed) in buttons {
     expect (name, tab.is_visible(name) and tab.is_enabled(name)) == (name, is_allowed)
@@ -109,8 +117,14 @@ fn random_bout(seed: u32, steps: Int, may_toss: Bool) -> List<Move> {
       moves = game.moves()
         .filter(it => (may_honk or it is not :honk(_)) and (may_toss or it is not :toss(_)))
       move = rng.choice(moves) else panic("there's always a move")
-      make_move(tab, game, move, by_key: rng.below(2) == 0)
-      earlier.push(game)
+      by_key = rng.below(2) == 0
+      if needs_no_press(game) {
+        wait(500ms)
+      } else {
+        make_move(tab, game, move, by_key: by_key)
+        earlier.push(game)
+      }
+
       made.push(move)
       game = game.after(move)
     }

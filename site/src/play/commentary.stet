@@ -20,6 +20,7 @@ pub fn landmark_name(landmark: Landmark) -> Str { landmark_names[landmark] }
 
 pub fn headline(bout: Bout) -> Str {
   if bout.game.is_draw() { return cold_bread }
+  if bout.automatic_move() is not none { return "The goose follows the crust…" }
   match (bout.game.winner(), bout.game.turn, bout.awaits_person()) {
     (some(:baker), _, _) => "Every loaf delivered!"
     (some(:goose), _, _) => "The baker is caught!"

@@ -11,7 +11,19 @@ fn open_for_two(address: Str = "/") -> BrowserTab {
   tab
 }
 
-fn toss(tab: BrowserTab, corner: Str) { play(tab, ["Toss", "Toss the crust to {corner}"]) }
+// The goose has yet to reply.
+fn toss(tab: BrowserTab, corner: Str) {
+  play(tab, ["Toss"])
+  tab.click("Toss the crust to {corner}")
+}
+
+// The goose has only one move, so there's nothing to press, and the page makes it.
+fn expect_goose_to_follow(tab: BrowserTab, deed: Str) {
+  expect_moves(tab, [])
+  expect tab.is_visible("The goose follows the crust…")
+  wait(500ms)
+  expect tab.texts(css(".latest")) == ["The goose {deed}."]
+}
 
 // The corners that have a ring for a toss, when there are no other rings.
 fn tosses(tab: BrowserTab, kind: Str = ".move") -> Text {
@@ -66,10 +78,10 @@ test "a crust on a doorstep lures the goose there, and doesn't feed the house" {
   expect tab.attribute(css(".basket"), "aria-label") == "5 loaves left"
   expect crust(tab) == "Tossed D3" and shaded(tab) == "A5:1 B4:1"
   expect (tab.attribute(css(".board > svg"), "aria-label") else "").contains("The crust is at D3.")
-  expect_moves(tab, ["Step southwest"])
-  press_each(tab, "sz")
+  press_each(tab, "s")
+  expect_goose_to_follow(tab, "went southwest")
   expect pieces(tab) == "B2 B4" and shaded(tab) == "A3:1 A4:1 B3:1 B5:1 C4:1 E1:7 E2:7"
-  press_each(tab, "saszs")
+  play(tab, ["Wait", "Wait", "Wait"])
   expect pieces(tab) == "B2 C2"
   expect_moves(tab, ["Step southeast", "Catch the baker"])
   tab.click("Step southeast")
@@ -79,11 +91,12 @@ test "a crust on a doorstep lures the goose there, and doesn't feed the house" {
 test "a goose on the crust can only eat, and Undo and Start over put the crust back" {
   tab = open_for_two()
   toss(tab, "C2")
-  press_each(tab, "zsasz")
+  wait(500ms)
+  play(tab, ["Wait", "Wait"])
   expect pieces(tab) == "B2 C2" and shaded(tab) == "B1:3 C1:3 D1:3 D2:3 E1:3 E2:3"
-  tab.click("Wait")
-  expect_moves(tab, ["Eat"])
+  tab.press_in("Wait", "enter")
   tab.press_in("Eat", each("enter", "s"))
+  expect_goose_to_follow(tab, "ate the crust")
   expect crust(tab) == "Eaten" and tab.is_disabled("Toss") and tab.is_focused("Wait")
   expect tab.texts(css(".latest, .reminder")) == ["The goose ate the crust."]
   expect shaded(tab) == "B1:2 B3:1 C1:1 D1:2 D2:1 D3:1 E1:2 E2:2"
@@ -106,15 +119,14 @@ test "the crust draws a sitting goose off the last doorstep" {
   press_each(tab, "zdxxzdeses" + "xsxsesesxs" + "xsdswswsas")
   expect pieces(tab) == "C4 B7" and tab.count(css(".fed")) == 4
   toss(tab, "B5")
-  for (reply, step) in [("Step west", "Wait"), ("Step northwest", "Step east")] {
-    expect_moves(tab, [reply])
-    play(tab, [reply, step])
+  for (reply, step) in [("went west", "Wait"), ("went northwest", "Step east")] {
+    expect_goose_to_follow(tab, reply)
+    tab.click(step)
   }
 
-  expect_moves(tab, ["Step southwest"])
-  tab.click("Step southwest")
+  expect_goose_to_follow(tab, "went southwest")
   expect pieces(tab) == "C5 B5" and shaded(tab) == ""
-  play(tab, ["Step northeast", "Eat", "Step east"])
+  play(tab, ["Step northeast", "Step east"])
   expect pieces(tab) == "B7 B5" and tab.is_visible("The baker wins in 20 turns.")
   expect tab.has_text(css(".ending"), "used the crust")
 }
@@ -122,11 +134,15 @@ test "the crust draws a sitting goose off the last doorstep" {
 test "a goose that's shut in is free until it honks its way out" {
   tab = open_for_two(address: "/?village=MVafXHDRBUPWRhVFSUQFFUVYAkQUkREU")
   toss(tab, "C2")
+  wait(5s)
+  expect tab.is_visible("Your move, goose")
   expect_moves(tab, ["Wait", "Honk open the gate at A4-A5", "Honk open the gate at A4-B4"])
   expect tab.count(css(".reminder")) == 0
-  play(tab, ["Honk open the gate at A4-B4", "Wait"])
-  expect_moves(tab, ["Step southwest"])
+  play(tab, ["Honk open the gate at A4-B4"])
+  tab.click("Wait")
   expect tab.is_visible("The goose is lured.")
+  expect_goose_to_follow(tab, "went southwest")
+  expect pieces(tab) == "B2 B4"
 }
 
 test "a win after a toss says that he used the crust, and nothing of par" {
@@ -134,6 +150,7 @@ test "a win after a toss says that he used the crust, and nothing of par" {
   tab = open_tab("/?village=MVafXHDRBUAWRhVFSUQFFUVYAkQUkREU")
   play(tab, ["Mute"])
   toss(tab, "D3")
+  wait(500ms)
   for letter in "zxzeexxeexxdwwed".chars {
     tab.press("{letter}")
     wait(500ms)
@@ -160,6 +177,7 @@ test "the computer's goose goes to the crust and eats it" {
   tab = open_tab("/")
   play(tab, ["Mute"])
   toss(tab, "B3")
+  wait(500ms)
   play(tab, ["Wait", "Wait"])
   expect pieces(tab) == "B2 B3" and tab.is_visible("The goose ate the crust.")
 }
@@ -196,8 +214,11 @@ test "the keyboard alone can toss, and a step's key does nothing meanwhile" {
   tab = open_for_two()
   press_each(tab, "ta")
   expect pieces(tab) == "B2 A4" and tab.is_focused("Toss the crust to A1")
-  for chord in ["tab", "enter", "z"] { tab.press(chord) }
+  for chord in ["tab", "enter"] { tab.press(chord) }
+  wait(500ms)
   expect crust(tab) == "Tossed A2" and pieces(tab) == "B2 B4"
+  tab.press("z")
+  expect pieces(tab) == "C1 B4"
 }
 
 test "a finger alone can toss, on a phone" {
@@ -213,11 +234,11 @@ test "the crust hides no trap's number, even one that has moved aside for the ba
   tab = open_hamlet()
   play(tab, ["Mute", "Both", "Step west", "Wait", "Step northwest", "Wait"])
   toss(tab, "A1")
-  for step in ["Step west", "Step northeast"] {
-    play(tab, [step])
-    expect gap(tab, "[data-crust=A1]", "[data-trap=A1] .count") > 0.0
-  }
-
+  wait(500ms)
+  expect gap(tab, "[data-crust=A1]", "[data-trap=A1] .count") > 0.0
+  tab.click("Step northeast")
+  wait(400ms)
+  expect gap(tab, "[data-crust=A1]", "[data-trap=A1] .count") > 0.0
   expect pieces(tab) == "A1 C4"
 }
 
@@ -239,7 +260,12 @@ test "the computer's baker lures a waiting goose from the pond, and delivers eve
   ways =
     ["northwest", "northeast", "west", "east", "southwest", "southeast"].map(way => "Step {way}")
   while tab.count(css(".ending")) == 0 {
-    control = (["Wait", "Eat"].map(name => "{name}") + ways).first_where(
+    if tab.is_visible("The goose follows the crust…") or tab.is_visible("The baker hurries on…") {
+      wait(500ms)
+      continue
+    }
+
+    control = (["Wait"].map(name => "{name}") + ways).first_where(
       name => tab.is_visible(name) and tab.is_enabled(name)
     )
     play(tab, [control else panic("there's always a move")])

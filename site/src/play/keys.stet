@@ -25,7 +25,7 @@ table key_for(direction: Direction) -> Str {
 }
 
 pub const other_commands: List<Command<Action>> = [
-  Command { id: Action.wait, label: "Wait, or eat the crust", keys: "s" },
+  Command { id: Action.wait, label: "Wait", keys: "s" },
   Command { id: Action.toss, label: "Toss the crust, with Tab and Enter to say where", keys: "t" },
   Command { id: Action.cancel, label: "Cancel a toss", keys: "escape" },
   Command { id: Action.honk, label: "Honk the nearest shut gate open", keys: "h" },
@@ -58,7 +58,7 @@ pub fn run(chosen: Action, is_repeat: Bool) {
     }
     :cancel => chase.stop_aiming()
     :honk => honk_nearest_gate()
-    :wait => chase.attempt(chase.wait_or_eat)
+    :wait => chase.attempt(:wait)
     :hint => {
       chase.ask_for_hint()
       move_targets.focus_a_toss()

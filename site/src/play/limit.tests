@@ -149,8 +149,8 @@ test "a hint says that no win was found once the round no longer fits" {
   tab = open_after_waits(35)
 
   // The crust would make a shorter round, so the goose eats it and goes back to the pond.
-  play(tab, ["Toss", "Toss the crust to B3"])
-  press_each(tab, "zsasssdse")
+  play(tab, ["Toss", "Toss the crust to B3", "Wait", "Wait"])
+  press_each(tab, "sdse")
   tab.click("Hint")
   expect tab.is_visible("Hint: Step southeast.")
   press_each(tab, "ss")
