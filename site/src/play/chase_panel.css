@@ -7,6 +7,7 @@
 }
 
 .news {
+  container-type: inline-size;
   display: grid;
   grid-template-columns: 3.25rem 1fr;
   grid-template-rows: auto 1fr auto;
@@ -17,7 +18,13 @@
 
 h2, p { margin: 0; }
 
-h2 { font-size: 1.15rem; }
+h2 {
+  font-size: 1.15rem;
+  line-height: 1.4375rem;
+}
+
+/* The longest heading shrinks to fit one line beside the portrait. */
+h2.long { font-size: min(1.15rem, (100cqw - 3.85rem) / 14.75); }
 
 /* The lines keep their height, so the buttons below stay put from turn to turn. */
 .latest {

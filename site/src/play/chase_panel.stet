@@ -71,7 +71,7 @@ view Status(bout: Bout) {
 
   <div class="news" role="status">
     <Portrait game={bout.game}/>
-    <h2>{commentary.headline(bout)}</h2>
+    <h2 class.long={bout.automatic_move() is not none}>{commentary.headline(bout)}</h2>
     <p class="latest">
       if chase.hint is some(hint) {
         {hint.words(can_undo: bout.can_undo())}

@@ -5,14 +5,14 @@ import ../rules/grid
 
 with test_tabs
 
-fn open_for_two(address: Str = "/") -> BrowserTab {
+pub fn open_for_two(address: Str = "/") -> BrowserTab {
   tab = open_tab(address)
   play(tab, ["Mute", "Both"])
   tab
 }
 
 // The goose has yet to reply.
-fn toss(tab: BrowserTab, corner: Str) {
+pub fn toss(tab: BrowserTab, corner: Str) {
   play(tab, ["Toss"])
   tab.click("Toss the crust to {corner}")
 }
@@ -34,14 +34,14 @@ fn tosses(tab: BrowserTab, kind: Str = ".move") -> Text {
 }
 
 // These are all that the mover can do.
-fn expect_moves(tab: BrowserTab, labels: [Str]) {
+pub fn expect_moves(tab: BrowserTab, labels: [Str]) {
   buttons = ["Wait", "Eat", "Toss"].filter(name => tab.is_visible(name) and tab.is_enabled(name))
   expect labels.filter(label => not tab.is_enabled(label)) == []
   expect tab.count(css(".move")) + buttons.size == labels.size
 }
 
 // Where the map and the tally each say that the crust is.
-fn crust(tab: BrowserTab) -> Text {
+pub fn crust(tab: BrowserTab) -> Text {
   tally = tab.attribute(css(".spare"), "aria-label") else "?"
   if tab.count(css("[data-crust]")) == 0 { return tally }
   "{tally} {tab.attribute(css("[data-crust]"), "data-crust") else "?"}"
