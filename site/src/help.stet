@@ -50,6 +50,10 @@ pub view Rules(on.close) {
       " whenever it could walk to the crust. It can't wait or honk, and must step along a shortest way there, though it may catch a baker who's a step away. On the crust it can only eat, and then it's free."
     </p>
     <p>
+      <b>"A lured goose walks and eats by itself"</b>
+      " whenever it has only one move, and the baker still has his turn in between. If it has a choice, of two ways or of a step and a catch, it waits for you. Undo goes back to the last move that someone chose."
+    </p>
+    <p>
       <b>"Each side has {turn_limit} turns."</b>
       " A step, a shut, a toss, a honk, a meal and a wait each use one. If the goose's last turn ends without a winner, the bread has gone cold and it's a draw."
     </p>
