@@ -29,26 +29,32 @@ Should the page also choose for a lured goose that has more than one move? The t
 
 ## The rules that it keeps
 
-| Rule | Proved | Only tested |
+The proofs are about the game itself. Three things that the rules below share aren't proved:
+
+- **The screen.** That the map and the status show the game as it stands, and that each ring, button and key makes the move that it names, is only tested.
+- **Who plays whom.** That Baker, Goose and Both give people the right pieces, and the computer the rest, is only tested.
+- **Safety.** The shading and the red marks suppose that nobody shuts a gate, honks or tosses from then on. So a honk may still trap the baker on a clear corner, and a gate or the crust may save him from a shaded one.
+
+| Rule | Proved | Also only tested |
 |-|-|-|
-| Nobody passes a shut gate. | A piece only ever moves along one street, which has no gate or an open one. A gate changes only when the baker shuts it behind him, or the goose spends its turn honking. | That the controls make the move that they name, and each gate is drawn as it stands. |
-| Each house accepts exactly one loaf. | A loaf leaves the basket just when he first reaches a house, and the basket always has one for each house that's still waiting. | That the right house is drawn as fed. |
-| Each turn of a lured goose takes it one step nearer the crust, eats it or catches the baker, and it always has such a move. | All of that. It's lured just when it could walk to the crust, it may take any shortest way or a catch that's a step off, and on the crust it can only eat. | What the status says of it, and that Wait is dimmed, and reads Eat on the crust. |
-| Each move that the page makes for a person's goose uses exactly one of its turns, and it never moves a person's baker, or a goose that isn't lured. | There's a move for the page to make just when a person's goose has the turn, is lured and has no other. That move is allowed, uses one of the goose's turns and none of the baker's, leaves him where he is, and never passes up a catch. Until the end, each turn is for exactly one of a person, the computer and the page. | That the page makes that move and no other, once, after the pause, and not if the chase has started over. Also the status, and that the rings, buttons and keys make no move meanwhile. |
-| The baker has one crust, which goes one or two streets and never feeds a house. | A game starts with it in the basket. He may toss it to just the corners within two streets that no shut gate cuts off, apart from his own and the goose's, and nobody moves as he does. It then stays put until it's eaten, and never goes back in the basket. | That the rings, the map and the tally show it, and that it hides no trap's number. |
-| A corner is shaded just when the goose can force a catch there, with the gates and the crust as they stand, in the turns that it has left. | For any village and game, the shading marks all such corners and no others, each with the fewest turns. No number runs past the goose's 60th turn, and nothing is shaded once the chase is over. Working it out always finishes, and never panics. | That its answer is what's drawn. |
-| Editing a street clears and recomputes all shading. | A tool changes only the lanes that it's used on. Moving a landmark changes no street, and moves no other landmark but one that it changes places with. | The rule itself. Shading is never stored, but derived from the game on show, which while drawing is a new game in that village. Also which lanes a stroke touches, and the drawing's undo. |
-| They take turns, from the bakery and the pond. | A game starts in the village that it was given, with the baker at the bakery and to move, five loaves, and the goose at the pond. Claims say just when a step, a shut, a toss, a honk, a meal and a wait are allowed, and the list of moves has all of those and no others. | That there's a ring or a button for each move that a person can choose, and that a person can't move for the computer. |
-| The baker must deliver five loaves, and the goose only has to catch him. | The goose has won just when they share a corner, and the baker just when every house is fed. They can't both win, nobody loses by their own move, and no move is allowed afterward. | What the page says of the ending. |
-| Every chase ends in exactly one of a delivery of all five loaves, a catch or a draw, and nobody gets a 61st turn. | A game starts with no turns taken, each move uses one of the mover's, and neither side can have taken more than 60. It's a draw just when the goose has had its 60th and nobody has won. Until one of the three endings, whoever is to move has a turn left and a move to make, and after it no move is allowed. | The tally, the countdown, that the computer stops, and that a draw shows no winner and has no tune. |
-| Undo takes back the last move that a person chose, and those that the computer and the page have made since. | A bout's history is always a run of allowed moves from a new game. Undo puts back the whole game as it stood before that move, with its gates, loaves, crust and turns, and it's then for a person to move. Neither playing nor undoing changes the village that the bout began in. | Which roles a person plays, and that starting over, changing sides and editing all begin from that village. |
-| A move into a trap is marked in red. | A move of the baker's is picked out just when the goose could then force a catch in time, with the gates and the crust as he leaves them. None of the goose's is. | That those are the ones whose ring, or Wait button, is marked. |
+| Nobody passes a shut gate. | A piece moves one street at a time, and never through a shut gate. A gate changes only when the baker shuts it behind him, or the goose spends its turn honking. | |
+| Each house accepts exactly one loaf. | A loaf leaves the basket just when he first reaches a house, and the basket always has one for each house that's still waiting. | |
+| Each turn of a lured goose takes it one step nearer the crust, eats it or catches the baker, and it always has such a move. | All of that. It's lured just when it could walk to the crust. It may take any shortest way, or catch a baker who's a step off, but on the crust it can only eat. | |
+| Each move that the page makes for a person's goose uses exactly one of its turns. The page never moves a person's baker, or a person's goose that isn't lured. | The page picks a move for a person's goose just when it has the turn, is lured and has only one. That move is allowed, uses one of the goose's turns and none of the baker's, leaves him where he is, and never passes up a catch. | That the page then makes that move and no other, once, after the pause, and not if the chase has started over. That no ring, button or key makes a move meanwhile. |
+| The baker has one crust, which goes one or two streets and never feeds a house. | All of that. It starts in the basket. He may toss it to any corner within two streets, by a way with no shut gate, apart from his own and the goose's. Nobody moves as he does. It stays put until it's eaten, and never goes back in the basket. | That it hides no trap's number. |
+| A corner is shaded just when the goose could force a catch with the baker on it, in the turns that it has left. | In any village and game, all such corners are shaded and no others, each with the fewest turns. Nothing is shaded once the chase is over. Working it out always finishes, and never crashes. | |
+| A move into a trap is marked in red. | A move of the baker's counts as red just when the goose could then force a catch in time, with the gates and the crust as he leaves them. None of the goose's does. | |
+| Editing a street clears and recomputes all shading. | Only what an edit changes. A tool changes just the streets that it's used on. Moving a house, the bakery or the pond changes no street, and moves nothing else but one that it changes places with. | The rule itself. The shading is never stored, but worked out from the game on show. Also which streets a stroke touches, and Undo while drawing. |
+| They take turns, from the bakery and the pond. | The baker starts at the bakery with five loaves and the first move, and the goose at the pond. The game's list of moves has every step, shut, toss, honk, meal and wait that the rules allow, and no others. | That each move that a person can choose has a ring or a button, and that a person can't move for the computer. |
+| The baker must deliver five loaves, and the goose only has to catch him. | The goose has won just when they share a corner, and the baker just when every house is fed. They can't both win, and no move makes the other side the winner. | |
+| Every chase ends in exactly one of a delivery of all five loaves, a catch or a draw, and nobody gets a 61st turn. | Each move uses one of the mover's 60 turns. It's a draw just when the goose has had its 60th and nobody has won. Until the end, whoever is to move has a turn left and a move to make, and after it no move is allowed. | That the computer stops, and that a draw has no tune. |
+| Undo takes back the last move that a person chose, and those that the computer and the page have made since. | The whole game comes back as it stood before that move, with its gates, loaves, crust and turns, and it's then for a person to move. Neither playing nor undoing changes the village that the chase began in. | That starting over, changing sides and editing all begin from that village. |
 
-The proofs stop at the page's vars and views. Page tests cover those by reading the whole map back, and comparing it with the proved rules: its shading, streets, gates, houses, pond, crust and pieces. They do that in villages that fill the grid, after each kind of edit, in the middle of a stroke, and at each step of random runs of edits and of moves, whose seeds are fixed.
+To test the screen, page tests read the whole map back and compare it with the proved rules: its shading, streets, gates, houses, pond, crust and pieces. They do that in villages that fill the grid, after each kind of edit, in the middle of a stroke, and at each step of fixed random runs of edits and of moves.
 
-"Force a catch" is defined in [pursuit.stet](site/src/rules/pursuit.stet), and a shortest way in [trail.stet](site/src/rules/trail.stet). The proofs take those definitions as given. A test checks the second against a separate measure of the streets. Three check the first against the game's own moves, with and without a crust. One plays random games out three turns deep. Another visits every position of a nine-corner village, and sees that its shading follows from the shading a move later. The third plays that village's last seven turns out to the end.
+The proofs take two definitions as given. "Force a catch" is in [pursuit.stet](site/src/rules/pursuit.stet), and three tests check it against the game's own moves, with and without a crust. One plays random games out three turns deep. Another visits every position of a nine-corner village, and sees that its shading follows from the shading a move later. The third plays that village's last seven turns out to the end. "A shortest way" is in [trail.stet](site/src/rules/trail.stet), and a test checks it against a separate measure of the streets.
 
-Any move that the computer picks is proved to be allowed. How well it plays is only tested, as are hints, whether their rounds fit and when they use the crust, par, the end card, where the gates' tags stand, the generator, links, the address, the focus, the saved drawing and the warning that something is cut off. `Game.after` checks at run time that the move that it looks ahead to is allowed. Nothing checks how the sounds sound, the colors that the style sheets give, or how long the solver may take.
+Any move that the computer picks is proved to be allowed, and those that it weighs are checked as it runs. That it always comes up with a move, and how well it plays, are only tested. So are hints, par, the end card, where the gates' tags stand, new villages, links, the address, the focus, the saved drawing and the warning that something is cut off. Nothing checks how the sounds sound, the colors, or how long the shading may take.
 
 ## Where the brief was silent
 
