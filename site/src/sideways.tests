@@ -1,5 +1,5 @@
 // A phone that's held sideways, where a swipe on the map would draw.
-import test_tabs { BrowserTab, css, open_blank_tab, wait }
+import test_tabs { BrowserTab, css, open_blank_tab, open_tab }
 import ./map/layout { position }
 
 with test_tabs
@@ -27,12 +27,9 @@ fn Phone.reach(self, control: Str) {
     (map, page) = (@tab.bounding_box(css(".board")), @tab.bounding_box(css("main")))
     expect map.x + map.width < @width - 200.0
     (x, y) = (@width - 100.0, @height / 2.0 - page.y)
+    travel = @height * if @tab.bounding_box(control).y < 0.0 { 0.45 } else { -0.45 }
     @tab.finger_down(css("main"), x, y)
-    @tab.finger_move(
-      css("main"),
-      x,
-      y + if @tab.bounding_box(control).y < 0.0 { 140.0 } else { -140.0 },
-    )
+    @tab.finger_move(css("main"), x, y + travel)
     @tab.finger_up()
   }
 
@@ -55,4 +52,37 @@ test "getting to the tools leaves the drawing alone, and a stroke on the map sti
   tab.finger_move(css(".brush"), position(3).x * scale, position(3).y * scale)
   tab.finger_up()
   expect tab.is_visible("Street A3-A4") and tab.stored(:local, "drawing") is not none
+}
+
+// The short ones are phones whose browser shows its bars.
+test "any sideways phone shows the whole map, however far it's scrolled to reach each button" {
+  set_time_limit(4m)
+  (width, height) = each((568, 320), (568, 260), (640, 360), (844, 390), (956, 440), (1096, 411))
+  phone = open_phone(width, height)
+  tab = phone.tab
+  for mode in ["Chase", "Draw a village"] {
+    phone.reach(mode)
+    tab.tap(mode)
+    expect not tab.overflows_horizontally(css("html, aside, aside button"))
+
+    // The map is no smaller than on the smallest upright phone.
+    expect tab.bounding_box(css(".board")).width >= 300.0
+    buttons = tab.texts(css("aside button")) + ["Copy link", "New village", "How to play", "Mute"]
+    for button in buttons {
+      phone.reach(button)
+      expect not tab.bounding_box(button).overlaps(tab.bounding_box(css(".board")))
+    }
+  }
+
+  expect tab.is_disabled("Undo") and tab.stored(:local, "drawing") is none
+}
+
+test "an upright phone and a desktop keep the map under the heading, even in a short window" {
+  set_time_limit(2m)
+  tab = open_tab("/")
+  for (width, height, map_width) in [(320, 568, 304), (390, 844, 374), (1280, 480, 544)] {
+    tab.resize(width, height)
+    (map, heading) = (tab.bounding_box(css(".board")), tab.bounding_box(css("h1")))
+    expect map.width == F64(map_width) and map.y > heading.y + heading.height
+  }
 }
