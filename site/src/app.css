@@ -43,3 +43,38 @@ header p {
   section { display: contents; }
   section :global(.signpost) { order: 1; }
 }
+
+/* On a sideways phone the map stays in view, and the rest scrolls in a column beside it, since a
+   swipe on the map would draw. A phone that has a mouse is known by its width. */
+@media (orientation: landscape) and (height < 32rem) and ((pointer: coarse) or (width < 60rem)) {
+  main {
+    grid-template-columns: minmax(0, calc((100svh - 1rem) * 980 / 690)) minmax(15rem, 1fr);
+    gap: 0.25rem 0.75rem;
+    padding: 0.5rem;
+    font-size: 0.875rem;
+  }
+
+  section { display: contents; }
+
+  section :global(.board) {
+    position: sticky;
+    top: 0.5rem;
+    grid-area: 1 / 1 / span 3;
+  }
+
+  header, aside, section :global(.signpost) { grid-column: 2; }
+  section :global(.signpost) { order: 1; }
+
+  header { align-items: center; }
+  header p, header .wide-only { display: none; }
+
+  h1 {
+    flex: 1;
+    font-size: 1rem;
+  }
+
+  aside { container: sideways / inline-size; }
+  aside, aside :global(.stack) { gap: 0.5rem; }
+  aside :global(.card) { padding: 0.6rem; }
+  aside :global(button) { padding-inline: 0.5rem; }
+}

@@ -99,3 +99,10 @@ dd {
 .buttons { grid-template-columns: repeat(6, 1fr); }
 .buttons > :global(*) { grid-column: span 2; }
 .buttons > :global(:nth-child(n + 4)) { grid-column: span 3; }
+
+/* A sideways phone shows the buttons first, where the status can't push them about as it wraps. */
+@container sideways (width > 0) {
+  .card { order: 1; }
+  .basket { width: 5.5rem; }
+  dd { font-size: 1.1rem; }
+}
