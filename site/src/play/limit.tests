@@ -198,3 +198,44 @@ test "the countdown doesn't move the buttons, even beside a warning" {
   expect tab.has_text(css(".verdict"), "Trapped!") and tab.count(css(".reminder")) == 1
   expect tab.bounding_box("Wait").y == top
 }
+
+// He goes C1, D1 and waits twice, while the goose goes B4, B3, C2, D2. Then he asks for a hint.
+fn open_at_bay(waits: Size) -> BrowserTab {
+  tab = open_after_waits(waits)
+  press_each(tab, "zzzaszsz")
+  expect pieces(tab) == "D1 D2"
+  tab.click("Hint")
+  tab
+}
+
+test "a hint that has found no win gives a toss that forces a draw, and not a red move" {
+  set_time_limit(2m)
+  (waits, corners) = each((54, "C1 C2"), (53, "C2"))
+  tab = open_at_bay(waits)
+  tosses = corners.words().list().map(corner => "Toss the crust to {corner}")
+  expect tosses.any(
+    toss => tab.texts(css(".latest")) == ["No win found from here. {toss}, or undo."]
+  )
+  expect tosses.has(tab.name_of(css(".hinted:not(.risky)")))
+  while tab.count(css(".ending")) == 0 {
+    if tab.is_disabled("Hint") {
+      wait(500ms)
+    } else {
+      tab.click("Hint")
+      tab.click(if tab.count(css(".hinted")) == 1 { css(".hinted") } else { "Wait" })
+    }
+  }
+
+  expect_draw(tab, "5 loaves")
+}
+
+test "a hint still gives a move when all of them are red" {
+  set_time_limit(2m)
+  tab = open_at_bay(52)
+  expect tab.texts(css(".latest")) == ["No win found from here. Wait, or undo."]
+  expect tab.texts(css(".buttons .risky")) == ["Wait"]
+  for _ in 0..2 {
+    expect tab.count(css(".move")) > 0 and tab.count(css(".move:not(.risky)")) == 0
+    tab.click("Toss")
+  }
+}
