@@ -4,6 +4,7 @@ import ../computer/baker
 import ../computer/goose
 import ../computer/planner
 import ../rules/game { Game, Move, Position }
+import ../rules/traps { leaves_baker_trapped }
 import ./commentary
 
 pub data Hint { game: Game, move: Move, is_last_resort: Bool = false }
@@ -19,6 +20,14 @@ pub fn Adviser.new() -> Adviser { Adviser { plan: Map() } }
 
 pub fn Adviser.advise(edit self, game: Game) -> Hint {
   require not game.is_over()
+
+  // A hint that has found no win is red only if all of the baker's moves are.
+  claim if result.is_last_resort { game.turn == :baker and game.allows(result.move) }
+  claim if result.is_last_resort and leaves_baker_trapped(game, result.move) {
+    every move: Move {
+      if game.allows(move) { leaves_baker_trapped(game, move) }
+    }
+  }
 
   var atlas = Atlas()
   if game.turn == :goose { return Hint { game, move: goose.choose(game, edit atlas) } }
