@@ -22,7 +22,7 @@ Should the page also choose for a lured goose that has more than one move? The t
 - Toss again, or Escape, cancels a toss. T also moves the focus to the rings, where Tab and Enter choose one, and the keys for steps do nothing meanwhile.
 - Each side has 60 turns, and a step, a shut, a toss, a honk, a meal and a wait each use one. If the goose's 60th ends without a winner, the bread has gone cold and it's a draw. Undo gives turns back, and a toss or a meal too. The tally counts the baker's, and from his 50th until the end the status counts down the goose's.
 - The number on a shaded corner is the fewest turns that the goose would need to catch him there. A corner isn't shaded, nor a move red, if the goose hasn't that many left. While you draw, it has all 60. The number counts on a crust that's on the ground, with the turn that it takes to eat, and not on one in the basket.
-- A hint offers the baker a winning round only if it fits in the turns that he has left, and one with a toss only if it finds none without.
+- A hint offers the baker a winning round only if it fits in the turns that he has left, and one with a toss only if it finds none without. If it finds no win, it gives a move that isn't red, which may be a toss, unless all of them are.
 - **New village** makes up a map on which the computer's goose can be beaten. That can hold the page up for a second or more. Par is the shortest round without the crust that a limited search found, so you may beat it. A win after a toss isn't compared with it. In a drawing with dozens of gates, par can take two seconds, and a hint three.
 - **Draw a village** lets you lay streets, hang gates and move the houses, while the traps follow. The address holds the whole map, so a link shares it. The browser keeps your last drawing, but not a game in progress. Any edit replaces that drawing, and undoing the edit brings it back, unless another tab has saved one since.
 - On a phone that's held sideways, the whole map stays in view on the left, and everything else scrolls in a column beside it.
@@ -45,6 +45,7 @@ The proofs are about the game itself. Three things that the rules below share ar
 | The baker has one crust, which goes one or two streets and never feeds a house. | All of that. It starts in the basket. He may toss it to any corner within two streets, by a way with no shut gate, apart from his own and the goose's. Nobody moves as he does. It stays put until it's eaten, and never goes back in the basket. | That it hides no trap's number. |
 | A corner is shaded just when the goose could force a catch with the baker on it, in the turns that it has left. | In any village and game, all such corners are shaded and no others, each with the fewest turns. Nothing is shaded once the chase is over. Working it out always finishes, and never crashes. | |
 | A move into a trap is marked in red. | A move of the baker's counts as red just when the goose could then force a catch in time, with the gates and the crust as he leaves them. None of the goose's does. | |
+| A hint that has found no win is red only if all of the baker's moves are. | All of that, with tosses counted among his moves. Such a hint is always a move that he's allowed. | That the page shows that move, with its ring. |
 | Editing a street clears and recomputes all shading. | Only what an edit changes. A tool changes just the streets that it's used on. Moving a house, the bakery or the pond changes no street, and moves nothing else but one that it changes places with. | The rule itself. The shading is never stored, but worked out from the game on show. Also which streets a stroke touches, and Undo while drawing. |
 | They take turns, from the bakery and the pond. | The baker starts at the bakery with five loaves and the first move, and the goose at the pond. The game's list of moves has every step, shut, toss, honk, meal and wait that the rules allow, and no others. | That each move that a person can choose has a ring or a button, and that a person can't move for the computer. |
 | The baker must deliver five loaves, and the goose only has to catch him. | The goose has won just when they share a corner, and the baker just when every house is fed. They can't both win, and no move makes the other side the winner. | |
@@ -55,7 +56,7 @@ To test the screen, page tests read the whole map back and compare it with the p
 
 The proofs take two definitions as given. "Force a catch" is in [pursuit.stet](site/src/rules/pursuit.stet), and three tests check it against the game's own moves, with and without a crust. One plays random games out three turns deep. Another visits every position of a nine-corner village, and sees that its shading follows from the shading a move later. The third plays that village's last seven turns out to the end. "A shortest way" is in [trail.stet](site/src/rules/trail.stet), and a test checks it against a separate measure of the streets.
 
-Any move that the computer picks is proved to be allowed, and those that it weighs are checked as it runs. That it always comes up with a move, and how well it plays, are only tested. So are hints, par, the end card, where the gates' tags stand, new villages, links, the address, the focus, the saved drawing and the warning that something is cut off. Nothing checks how the sounds sound, the colors, or how long the shading may take.
+Any move that the computer picks is proved to be allowed, and those that it weighs are checked as it runs. That it always comes up with a move, and how well it plays, are only tested. So are the hints that have found a win, the goose's hints, par, the end card, where the gates' tags stand, new villages, links, the address, the focus, the saved drawing and the warning that something is cut off. Nothing checks how the sounds sound, the colors, or how long the shading may take.
 
 ## Where the brief was silent
 

@@ -18,9 +18,8 @@ pub fn foresight(idle_turns: Size) -> Int {
   max(1, keenest_foresight - idle_turns / turns_to_lose_foresight)
 }
 
-// He keeps out of the traps that he notices, heads for the nearest door, and shuts a gate if that
-// holds the goose up and costs him nothing. He tosses the crust to get out of a trap, or to get
-// round a goose that's sitting at `post`.
+// He plans his way round a goose that's sitting at `post`, with the crust if he needs it. Otherwise
+// he takes each move as it comes.
 pub fn choose(game: Game, idle_turns: Size, edit atlas: Atlas, post: Corner? = none) -> Move {
   require game.turn == :baker and not game.is_over()
 
@@ -33,7 +32,15 @@ pub fn choose(game: Game, idle_turns: Size, edit atlas: Atlas, post: Corner? = n
     if is_racing or fright(atlas.outlook(game.after(move)), idle_turns) == 0 { return move }
   }
 
-  moves = game.moves()
+  best_of(game.moves(), game, idle_turns, edit atlas)
+}
+
+// He keeps out of the traps that he notices, heads for the nearest door, and shuts a gate if that
+// holds the goose up and costs him nothing. He tosses the crust to get out of a trap.
+pub fn best_of(moves: [Move], game: Game, idle_turns: Size, edit atlas: Atlas) -> Move {
+  require not moves.is_empty()
+  claim moves.has(result)
+
   best = moves.filter(move => move is not :toss(_)).min_by(move => {
     next = game.after(move)
     outlook = atlas.outlook(next)
@@ -44,7 +51,7 @@ pub fn choose(game: Game, idle_turns: Size, edit atlas: Atlas, post: Corner? = n
       way_to_next_door(next),
       -outlook.lead,
     )
-  }) else panic("waiting is always allowed")
+  }) else moves[0]
 
   if fright(atlas.outlook(game.after(best)), idle_turns) == 0 { return best }
   moves.first_where(move => move is :toss(_) and atlas.outlook(game.after(move)).catch_in is none)

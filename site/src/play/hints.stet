@@ -23,11 +23,7 @@ pub fn Adviser.advise(edit self, game: Game) -> Hint {
 
   // A hint that has found no win is red only if all of the baker's moves are.
   claim if result.is_last_resort { game.turn == :baker and game.allows(result.move) }
-  claim if result.is_last_resort and leaves_baker_trapped(game, result.move) {
-    every move: Move {
-      if game.allows(move) { leaves_baker_trapped(game, move) }
-    }
-  }
+  claim if result.is_last_resort and leaves_baker_trapped(game, result.move) { is_all_red(game) }
 
   var atlas = Atlas()
   if game.turn == :goose { return Hint { game, move: goose.choose(game, edit atlas) } }
@@ -39,7 +35,30 @@ pub fn Adviser.advise(edit self, game: Game) -> Hint {
   }
 
   if @planned(game) is some(leg) { return Hint { game, move: leg.move } }
-  Hint { game, move: baker.choose(game, 0, edit atlas), is_last_resort: true }
+  Hint { game, move: baker.best_of(safest_moves(game), game, 0, edit atlas), is_last_resort: true }
+}
+
+// The moves that aren't red, or all of them if there are none.
+fn safest_moves(game: Game) -> List<Move> {
+  claim result.is_empty() == game.is_over()
+  claim every move in result { game.allows(move) }
+  claim every move in result {
+    if leaves_baker_trapped(game, move) { is_all_red(game) }
+  }
+
+  moves = game.moves()
+  prove every move: Move {
+    if game.allows(move) { moves.has(move) }
+  }
+
+  if moves.all(move => leaves_baker_trapped(game, move)) { return moves }
+  moves.filter(move => not leaves_baker_trapped(game, move))
+}
+
+spec fn is_all_red(game: Game) -> Bool {
+  every move: Move {
+    if game.allows(move) { leaves_baker_trapped(game, move) }
+  }
 }
 
 // A position can come round again when it's too late for the round that was found there.

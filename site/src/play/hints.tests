@@ -1,5 +1,5 @@
 import ../rules/game { Role }
-import ../rules/samples { played, town, waits }
+import ../rules/samples { played, scribble, town, waits }
 
 // In five turns each, the crust is tossed and eaten, and the goose goes back to the pond.
 const spent_crust: List<Move> = [
@@ -64,4 +64,13 @@ test "a round with a toss isn't offered once it no longer fits" {
   var adviser = Adviser()
   expect not adviser.advise(played(town(), waits(43))).is_last_resort
   expect adviser.advise(played(town(), waits(44))).is_last_resort
+}
+
+test "a hint keeps out of a trap that's too slow for the computer's baker to notice" {
+  set_time_limit(2m)
+  game = Game(scribble(each(33, 170)))
+  var adviser = Adviser(), atlas = Atlas()
+  expect leaves_baker_trapped(game, baker.choose(game, 0, edit atlas))
+  hint = adviser.advise(game)
+  expect hint.is_last_resort and not leaves_baker_trapped(game, hint.move)
 }

@@ -78,6 +78,8 @@ fn trap_at(game: Game, survey: Survey, timetable: Timetable, corner: Corner) -> 
 // Whether a move is marked in red.
 pub fn leaves_baker_trapped(game: Game, move: Move) -> Bool {
   require game.allows(move)
+  claim terminates
+  claim never panics
 
   // A trap is what the goose wants, so it's never warned off one.
   claim if game.turn == :goose { not result }
