@@ -25,6 +25,7 @@ Should the page also choose for a lured goose that has more than one move? The t
 - A hint offers the baker a winning round only if it fits in the turns that he has left, and one with a toss only if it finds none without. If it finds no win, it gives a move that isn't red, which may be a toss, unless all of them are.
 - **New village** makes up a map on which the computer's goose can be beaten. That can hold the page up for a second or more. Par is the shortest round without the crust that a limited search found, so you may beat it. A win after a toss isn't compared with it. In a drawing with dozens of gates, par can take two seconds, and a hint three.
 - **Draw a village** lets you lay streets, hang gates and move the houses, while the traps follow. The address holds the whole map, so a link shares it. The browser keeps your last drawing, but not a game in progress. Any edit replaces that drawing, and undoing the edit brings it back, unless another tab has saved one since.
+- "HONK!" shows over the goose for just over a second, at a honk or a catch. With reduced motion it doesn't grow or bounce.
 - On a phone that's held sideways, the whole map stays in view on the left, and everything else scrolls in a column beside it.
 - The address changes with the map, so a reload keeps the map however soon it comes. The exception is a burst, since browsers limit how often an address may change. After about 50 changes in 10 seconds, the address is up to half a second behind until the burst eases. Each street of a stroke can count as a change.
 

@@ -1,9 +1,12 @@
 // What appears over the map when the goose honks, and when the game ends.
 import ../map/figures { Portrait }
-import ../map/layout { position }
+import ../map/layout { Point, position }
 import ../villages/places
 import ./chase
 import ./commentary
+
+// This is as long as the honk's animation.
+const honk_time = 1.3s
 
 pub view Honk() {
   game = chase.bout.game
@@ -12,7 +15,20 @@ pub view Honk() {
   if game.is_draw() { return }
 
   if chase.bout.turns.last()?.move is some(:honk(_)) or game.winner() == :goose {
-    at = position(game.goose)
+    <Bubble at={position(game.goose)}/>
+  }
+}
+
+// A timer takes it away, since there's no animation to fade it when motion is reduced.
+view Bubble(at: Point) {
+  var is_showing = true
+
+  task expire {
+    await sleep(honk_time)
+    @is_showing = false
+  }
+
+  if @is_showing {
     <div
       class="honk"
       aria-hidden="true"

@@ -29,7 +29,7 @@ test "with reduced motion, a honk stops hiding the gates while the baker chooses
 const noisy_plays: List<List<Text>> = [
   ["Both", "Step east and shut the gate", "Honk open the gate at C2-C3"],
   ["Both", "Step east", "Step west", "Wait", "Catch the baker"],
-  ["Step east and shut the gate", "Wait"],
+  ["Step east", "Step west and shut the gate"],
   ["Both", "Toss", "Toss the crust to C1", "Step east"],
   ["Both", "Step east and shut the gate", "Honk open the gate at C2-C3", "Wait", "Undo"],
   ["Step east", "Wait", "Draw a village", "Chase"],
