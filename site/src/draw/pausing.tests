@@ -1,7 +1,7 @@
 // The chase stands still while Draw a village is showing.
 import test_tabs { BrowserTab, css, open_tab, wait }
 import ../play/crust { crust, open_for_two, toss }
-import ../screen { pieces, play }
+import ../screen { pieces, play, press_each }
 
 with test_tabs
 
@@ -35,4 +35,58 @@ test "a lured goose takes its step only once the chase is back, after a whole pa
   expect pieces(tab) == "B2 A4" and crust(tab) == "Tossed C2"
   wait(20ms)
   expect standing(tab) == ["B2 B4", "Your move, baker", "1 of 60"]
+}
+
+// Each of these leaves a move due: the computer's baker's, its goose's, or a lured goose's.
+const ways_to_a_pause: List<List<Text>> = [
+  ["Goose"],
+  ["Goose", "Wait"],
+  ["Wait"],
+  ["Toss", "Toss the crust to C2"],
+  ["Both", "Toss", "Toss the crust to C2"],
+]
+
+type Doing = look | press_keys | edit_street | edit_and_undo | clear
+
+// Does something at the easel, and returns whether that starts the chase over.
+fn draw(tab: BrowserTab, doing: Doing) -> Bool {
+  match doing {
+    :look => tab.click("Move")
+    :press_keys => press_each(tab, "weadzxsth?")
+    :edit_street | :edit_and_undo => {
+      tab.click("Gate")
+      tab.press_in("Street A4-A5", "enter")
+      if doing == :edit_and_undo { play(tab, ["Undo"]) }
+    }
+    :clear => tab.click("Clear streets")
+  }
+
+  doing is not :look | :press_keys
+}
+
+test "whoever is due, and whatever is done at the easel, the move is made only after coming back" {
+  set_time_limit(4m)
+  (controls, doing) = (each(ways_to_a_pause), each(Doing.all))
+  tab = open_tab("/")
+  play(tab, ["Mute"])
+  play(tab, controls[..controls.size - 1].map(control => control[..]))
+  tab.click(controls[controls.size - 1])
+  before = standing(tab)
+  wait(400ms)
+  tab.click("Draw a village")
+  starts_over = draw(tab, doing)
+  wait(5s)
+  tab.click("Chase")
+  wait(440ms)
+  back = standing(tab)
+  if starts_over {
+    expect (back[0], back[2]) == ("B2 A4", "0 of 60")
+  } else {
+    expect back == before
+  }
+
+  // In a new chase, a move is due only if the computer is the baker.
+  wait(20ms)
+  expect (standing(tab) != back) == (not starts_over or controls[0] == "Goose")
+  expect tab.has_text(css(".news h2"), "Your move")
 }
