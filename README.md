@@ -26,6 +26,7 @@ Should the page also choose for a lured goose that has more than one move? The t
 - **New village** makes up a map on which the computer's goose can be beaten. That can hold the page up for a second or more. Par is the shortest round without the crust that a limited search found, so you may beat it. A win after a toss isn't compared with it. In a drawing with dozens of gates, par can take two seconds, and a hint three.
 - **Draw a village** lets you lay streets, hang gates and move the houses, while the traps follow. The address holds the whole map, so a link shares it. The browser keeps your last drawing, but not a game in progress. Any edit replaces that drawing, and undoing the edit brings it back, unless another tab has saved one since.
 - "HONK!" shows over the goose for just over a second, at a honk or a catch. With reduced motion it doesn't grow or bounce.
+- While Draw a village is showing, nobody moves, and the chase makes no new sound. A move that was due is made once the chase is back, after a whole pause. Looking without editing keeps the chase.
 - On a phone that's held sideways, the whole map stays in view on the left, and everything else scrolls in a column beside it.
 - The address changes with the map, so a reload keeps the map however soon it comes. The exception is a burst, since browsers limit how often an address may change. After about 50 changes in 10 seconds, the address is up to half a second behind until the burst eases. Each street of a stroke can count as a change.
 
@@ -48,6 +49,7 @@ The proofs are about the game itself. Three things that the rules below share ar
 | A move into a trap is marked in red. | A move of the baker's counts as red just when the goose could then force a catch in time, with the gates and the crust as he leaves them. None of the goose's does. | |
 | A hint that has found no win is red only if all of the baker's moves are. | All of that, with tosses counted among his moves. Such a hint is always a move that he's allowed. | That the page shows that move, with its ring. |
 | Editing a street clears and recomputes all shading. | Only what an edit changes. A tool changes just the streets that it's used on. Moving a house, the bakery or the pond changes no street, and moves nothing else but one that it changes places with. | The rule itself. The shading is never stored, but worked out from the game on show. Also which streets a stroke touches, and Undo while drawing. |
+| No move is made while Draw a village is showing. | Nothing. | The rule itself, for the computer, the page and the keys, with and without an edit. Only a move makes a sound, but no test listens. |
 | They take turns, from the bakery and the pond. | The baker starts at the bakery with five loaves and the first move, and the goose at the pond. The game's list of moves has every step, shut, toss, honk, meal and wait that the rules allow, and no others. | That each move that a person can choose has a ring or a button, and that a person can't move for the computer. |
 | The baker must deliver five loaves, and the goose only has to catch him. | The goose has won just when they share a corner, and the baker just when every house is fed. They can't both win, and no move makes the other side the winner. | |
 | Every chase ends in exactly one of a delivery of all five loaves, a catch or a draw, and nobody gets a 61st turn. | Each move uses one of the mover's 60 turns. It's a draw just when the goose has had its 60th and nobody has won. Until the end, whoever is to move has a turn left and a move to make, and after it no move is allowed. | That the computer stops, and that a draw has no tune. |

@@ -92,20 +92,15 @@ fn play(move: Move) {
   if @bout.turns.last() is some(turn) { sounds.announce(turn) }
 }
 
-task computer_turn {
-  run while @bout.awaits_computer()
-  restart on @bout
-
+// Makes the computer's move or a lured goose's, if one is due. The chase's panel calls this, so
+// that the chase stands still while someone is drawing.
+pub fn make_due_move() {
   await sleep(computer_pause)
-  play(computer_choice())
-}
-
-task follow_crust {
-  run while @bout.automatic_move() is not none
-  restart on @bout
-
-  await sleep(computer_pause)
-  if @bout.automatic_move() is some(move) { play(move) }
+  if @bout.awaits_computer() {
+    play(computer_choice())
+  } else if @bout.automatic_move() is some(move) {
+    play(move)
+  }
 }
 
 fn computer_choice() -> Move {

@@ -10,6 +10,12 @@ import ./chase
 import ./commentary
 
 pub view ChasePanel() {
+  task make_due_move {
+    restart on chase.bout
+
+    await chase.make_due_move()
+  }
+
   task find_par {
     restart on chase.village
 
