@@ -114,3 +114,17 @@ test "he keeps his crust if a sitting goose isn't in his way" {
 
   expect bout.game.winner() == :baker and bout.game.crust == :in_basket
 }
+
+test "he goes the long way round a shut gate, while the goose paces in a far corner" {
+  code = each("HGNOTAfxBBBBRFEEEAQBAAAAAAAAAAAQ", "HGNOTAfxBBBBRFEEEAQBAAAAQAAAAAUV")
+  var bout = Bout(postcode.decode(code) else panic("it's a whole village"), :goose), atlas = Atlas()
+  while not bout.game.is_over() {
+    move_baker(edit bout, edit atlas)
+    _ = bout.play(:step(if bout.game.goose == 31 { 30 } else { 31 }))
+  }
+
+  expect bout.game.winner() == :baker and bout.game.turns_taken(:baker) <= 16
+
+  // He went by A6 and B6.
+  expect [5, 11].all(corner => bout.turns.any(turn => turn.before.baker == corner))
+}
