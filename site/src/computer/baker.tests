@@ -1,8 +1,8 @@
 import random { Rng }
 import ../play/bout { Bout }
 import ../rules/postcode
-import ../rules/samples { generated, hamlet, played, town }
-import ../rules/village { Village, bakery }
+import ../rules/samples { generated, hamlet, played, scribble, town }
+import ../rules/village { Village, bakery, pond }
 import ./goose
 
 fn choice(game: Game, idle_turns: Size) -> Move {
@@ -127,4 +127,79 @@ test "he goes the long way round a shut gate, while the goose paces in a far cor
 
   // He went by A6 and B6.
   expect [5, 11].all(corner => bout.turns.any(turn => turn.before.baker == corner))
+}
+
+// Its open streets join up, mostly by one way only, and many of the shortcuts have a shut gate.
+fn maze(seed: u32) -> Village {
+  var rng = random.new(seed), place = scribble(seed)
+  for lane in grid.all_lanes { place.set_street(lane, :grass) }
+  for lane in rng.sample(grid.all_lanes, grid.all_lanes.size) {
+    if distances(place, lane.low, unreachable)[lane.high] == unreachable or rng.below(12) == 0 {
+      place.set_street(lane, :paved)
+    } else if rng.below(3) == 0 {
+      place.set_street(lane, :shut_gate)
+    }
+  }
+
+  place
+}
+
+// The streets to the nearest waiting house, by an open way that's never a step from these corners.
+fn clear_way(game: Game, geese: [Corner]) -> Int {
+  near = grid.all_corners.filter(at => geese.any(other => game.village.is_within_a_step(other, at)))
+  costs = distances(game.village, game.baker, unreachable, avoiding: near)
+  hungry_doors(game).map(door => costs[door]).min() else 0
+}
+
+// The goose paces beside the pond, and may wait between its steps. Returns how many of the baker's
+// moves were judged.
+fn expect_him_to_press_on(place: Village, dawdles: Bool) -> Int {
+  var bout = Bout(place, :goose), atlas = Atlas(), judged = 0
+  home = bout.game.goose
+  away = grid.neighbors[home].first_where(to => place.is_within_a_step(home, to)) else home
+  while not bout.game.is_over() and bout.game.crust == :in_basket {
+    (before, idle_turns) = (copy bout.game, bout.idle_turns())
+    move_baker(edit bout, edit atlas)
+
+    // Until his bread is cold he may shy from a trap, if the goose can get at him.
+    is_bold =
+      idle_turns >= 10 or distances(before.village, home, unreachable)[before.baker] == unreachable
+    way = clear_way(before, [home, away])
+    if is_bold and way < unreachable and bout.game.loaves == before.loaves {
+      expect clear_way(bout.game, [home, away]) < way
+      judged += 1
+    }
+
+    is_resting = dawdles and bout.game.turns_taken(:goose) % 2 == 0
+    if is_resting or not bout.play(:step(if bout.game.goose == home { away } else { home })) {
+      _ = bout.play(:wait)
+    }
+  }
+
+  judged
+}
+
+test "if an open way to a waiting house is clear of the goose, each move takes him nearer" {
+  set_time_limit(8m)
+  (is_shut_in, dawdles) = (each(true, false), each(false, true))
+  var judged = 0
+  for seed in 0..40 {
+    var place = maze(u32(seed))
+    if is_shut_in { shut_in_pond(edit place) }
+    judged += expect_him_to_press_on(place, dawdles: dawdles)
+  }
+
+  expect judged > 50
+}
+
+// It leaves the goose one street to pace, and shuts a gate on each of the others.
+fn shut_in_pond(edit place: Village) {
+  home = place.sites[pond]
+  away = grid.neighbors[home].first_where(to => not place.sites.has(to)) else home
+  for lane in grid.all_lanes {
+    ends = [lane.low, lane.high].count(end => end == home or end == away)
+    if ends > 0 {
+      place.set_street(lane, if ends == 2 { :paved } else { :shut_gate })
+    }
+  }
 }
