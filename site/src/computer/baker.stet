@@ -9,8 +9,11 @@ import ./sitter
 const keenest_foresight = 6
 const turns_to_lose_foresight = 2
 
-// He'll go this much farther to stay clear of the goose, or of a gate that he can't open.
+// He'll go this much farther to stay clear of the goose.
 const detour = 6
+
+// This is more than any open way costs, so he only goes to wait at a gate if there's none.
+const gate_cost = grid.corner_count * (1 + detour)
 
 // He notices a trap if it would close within this many of the goose's turns. `idle_turns` is how
 // many turns he has had since his last delivery.
@@ -70,6 +73,6 @@ fn doors_cut_off(game: Game) -> Int {
 
 fn way_to_next_door(game: Game) -> Int {
   guarded = grid.all_corners.filter(corner => game.village.is_within_a_step(game.goose, corner))
-  costs = distances(game.village, game.baker, detour, avoiding: guarded)
+  costs = distances(game.village, game.baker, gate_cost, avoiding: guarded, detour: detour)
   hungry_doors(game).map(door => costs[door]).min() else 0
 }

@@ -7,13 +7,14 @@ import ../rules/village { Village, house_count }
 // This is longer than any real route.
 pub const unreachable = 10_000
 
-// The cost of getting from one corner to each. A step costs one, and `detour` more if it's through
-// a shut gate or onto a corner in `avoiding`.
+// The cost of getting from one corner to each. A step costs one, `gate_cost` more if it's
+// through a shut gate, and `detour` more if it's onto a corner in `avoiding`.
 pub fn distances(
   village: Village,
   from: Corner,
-  detour: Size,
+  gate_cost: Size,
   avoiding: [Corner] = [],
+  detour: Size = unreachable,
 ) -> List<Int> {
   var costs = List.filled(corner_count, unreachable), pending = Deque<Corner>()
   costs[from] = 0
@@ -22,7 +23,9 @@ pub fn distances(
     for next in grid.neighbors[corner] {
       street = village.street_between(corner, next)
       if street == :grass { continue }
-      cost = costs[corner] + 1 + if street == :shut_gate or avoiding.has(next) { detour } else { 0 }
+      var cost = costs[corner] + 1
+      if street == :shut_gate { cost += gate_cost }
+      if avoiding.has(next) { cost += detour }
       if cost < costs[next] {
         costs[next] = cost
         pending.push_back(next)
