@@ -59,7 +59,7 @@ To test the screen, page tests read the whole map back and compare it with the p
 
 The proofs take two definitions as given. "Force a catch" is in [pursuit.stet](site/src/rules/pursuit.stet), and three tests check it against the game's own moves, with and without a crust. One plays random games out three turns deep. Another visits every position of a nine-corner village, and sees that its shading follows from the shading a move later. The third plays that village's last seven turns out to the end. "A shortest way" is in [trail.stet](site/src/rules/trail.stet), and a test checks it against a separate measure of the streets.
 
-Any move that the computer picks is proved to be allowed, and those that it weighs are checked as it runs. That it always comes up with a move, and how well it plays, are only tested. So are the hints that have found a win, the goose's hints, par, the end card, where the gates' tags stand, new villages, links, the address, the focus, the saved drawing and the warning that something is cut off. Nothing checks how the sounds sound, the colors, or how long the shading may take.
+Any move that the computer picks is proved to be allowed, and those that it weighs are checked as it runs. That it always comes up with a move, how well it plays, and that its baker takes a clear way, are only tested. So are the hints that have found a win, the goose's hints, par, the end card, where the gates' tags stand, how long a honk shows, the layout on phones, new villages, links, the address, the focus, the saved drawing and the warning that something is cut off. Nothing checks how the sounds sound, the colors, or how long the shading may take.
 
 ## Where the brief was silent
 
@@ -70,7 +70,8 @@ Any move that the computer picks is proved to be allowed, and those that it weig
 - The fifth loaf wins at once, and the solver knows it. A dead end with the last house in it isn't a trap.
 - The crust is no sure way past a goose that sits on a doorstep, since it takes a way round and the time to use it. The computer's goose always chases, unless it's lured.
 - A draw is silent. A honk on the goose's last turn opens its gate, but isn't heard or shown over the map, since that's how the goose celebrates a catch.
-- The computer's baker looks less far ahead the longer he goes without a delivery. A perfect one would just circle a loop. He tosses the crust if that gets him clear out of a trap that he has noticed. Once the goose waits, he takes it to be sitting there, and plans the rest of his round past it, with the crust if he needs it. In 300 generated villages he beat a sitting goose in 99% of games, and one that followed its hints caught him in 56%. The goose's hints only chase him, so in some villages following them ends in a draw.
+- The computer's baker looks less far ahead the longer he goes without a delivery. A perfect one would just circle a loop. He tosses the crust if that gets him clear out of a trap that he has noticed. Once the goose waits, he takes it to be sitting there, and when he has no clear way left he plans the rest of his round past it, with the crust if he needs it. In 900 generated villages he beat a sitting goose in 99% of games, and one that followed its hints caught him in 60%. The goose's hints only chase him, so in some villages following them ends in a draw.
+- Unless he's shying from a trap or racing a lured goose, the computer's baker takes a clear way to a waiting house, however long. That's an open way that keeps more than a step from the goose, and from each corner where it has started two turns since his last delivery. Failing that he tries an open way past the goose, and only goes to wait at a shut gate if there's none.
 - A gate's tag stands beside it. Where gates crowd both sides, the tag stays on its gate, and on a phone it's only a dot.
 - Editing the village or changing sides starts the chase over. A village with something cut off, or a house behind a shut gate, gets a warning, and can still be played.
 

@@ -9,7 +9,7 @@ import ./sitter
 const keenest_foresight = 6
 const turns_to_lose_foresight = 2
 
-// He'll go this much farther to stay clear of the goose.
+// If no way is clear of the goose, he'll go this much farther to miss a corner that it guards.
 const detour = 6
 
 // This is more than any open way costs, so he only goes to wait at a gate if there's none.
@@ -21,26 +21,44 @@ pub fn foresight(idle_turns: Size) -> Int {
   max(1, keenest_foresight - idle_turns / turns_to_lose_foresight)
 }
 
-// He plans his way round a goose that's sitting at `post`, with the crust if he needs it. Otherwise
-// he takes each move as it comes.
-pub fn choose(game: Game, idle_turns: Size, edit atlas: Atlas, post: Corner? = none) -> Move {
+// He takes each move as it comes while he has a clear way to a door. When he hasn't, he plans his
+// way round a goose that's sitting at `post`, with the crust if he needs it.
+pub fn choose(
+  game: Game,
+  idle_turns: Size,
+  edit atlas: Atlas,
+  post: Corner? = none,
+  haunts: [Corner] = [],
+) -> Move {
   require game.turn == :baker and not game.is_over()
 
   // A move that was refused would leave the person waiting for ever.
   claim game.allows(result)
 
-  if post is some(corner) and sitter.way_round(game, corner) is some(move) and game.allows(move) {
+  if post is some(corner) {
     // While the goose is drawn off, he has no time to be careful.
-    is_racing = move is :toss(_) or game.is_lured() or game.goose != corner
-    if is_racing or fright(atlas.outlook(game.after(move)), idle_turns) == 0 { return move }
+    is_racing = game.is_lured() or game.goose != corner
+
+    // The plan may begin with another door, and he'd dither if the goose only waited now and then.
+    needs_plan = is_racing or clear_way_to_next_door(game, haunts) == unreachable
+    if needs_plan and sitter.way_round(game, corner) is some(move) and game.allows(move) {
+      if is_racing or move is :toss(_) { return move }
+      if fright(atlas.outlook(game.after(move)), idle_turns) == 0 { return move }
+    }
   }
 
-  best_of(game.moves(), game, idle_turns, edit atlas)
+  best_of(game.moves(), game, idle_turns, edit atlas, haunts: haunts)
 }
 
 // He keeps out of the traps that he notices, heads for the nearest door, and shuts a gate if that
 // holds the goose up and costs him nothing. He tosses the crust to get out of a trap.
-pub fn best_of(moves: [Move], game: Game, idle_turns: Size, edit atlas: Atlas) -> Move {
+pub fn best_of(
+  moves: [Move],
+  game: Game,
+  idle_turns: Size,
+  edit atlas: Atlas,
+  haunts: [Corner] = [],
+) -> Move {
   require not moves.is_empty()
   claim moves.has(result)
 
@@ -51,6 +69,7 @@ pub fn best_of(moves: [Move], game: Game, idle_turns: Size, edit atlas: Atlas) -
       fright(outlook, idle_turns),
       doors_cut_off(next),
       next.loaves,
+      clear_way_to_next_door(next, haunts),
       way_to_next_door(next),
       -outlook.lead,
     )
@@ -71,8 +90,22 @@ fn doors_cut_off(game: Game) -> Int {
   hungry_doors(game).count(door => costs[door] == unreachable)
 }
 
+// An open way that never comes within a step of the goose or its haunts, however long it is. If he
+// only minded where the goose is now, he'd turn back each time that it paced.
+fn clear_way_to_next_door(game: Game, haunts: [Corner]) -> Int {
+  guarded = within_a_step(game, haunts + [game.goose])
+  next_door(game, distances(game.village, game.baker, unreachable, avoiding: guarded))
+}
+
 fn way_to_next_door(game: Game) -> Int {
-  guarded = grid.all_corners.filter(corner => game.village.is_within_a_step(game.goose, corner))
-  costs = distances(game.village, game.baker, gate_cost, avoiding: guarded, detour: detour)
+  guarded = within_a_step(game, [game.goose])
+  next_door(game, distances(game.village, game.baker, gate_cost, avoiding: guarded, detour: detour))
+}
+
+fn within_a_step(game: Game, corners: [Corner]) -> List<Corner> {
+  grid.all_corners.filter(to => corners.any(from => game.village.is_within_a_step(from, to)))
+}
+
+fn next_door(game: Game, costs: [Int]) -> Int {
   hungry_doors(game).map(door => costs[door]).min() else 0
 }

@@ -2,6 +2,7 @@ import random { Rng }
 import ../play/bout { Bout }
 import ../rules/postcode
 import ../rules/samples { generated, hamlet, played, scribble, town }
+import ../rules/traps { shading }
 import ../rules/village { Village, bakery, pond }
 import ./goose
 
@@ -34,7 +35,8 @@ test "he doesn't shut himself off from a house just to hold the goose up" {
 }
 
 fn move_baker(edit bout: Bout, edit atlas: Atlas) {
-  expect bout.play(choose(bout.game, bout.idle_turns(), edit atlas, post: bout.goose_post()))
+  (post, haunts) = (bout.goose_post(), bout.goose_haunts())
+  expect bout.play(choose(bout.game, bout.idle_turns(), edit atlas, post: post, haunts: haunts))
 }
 
 // It catches him if it can, and otherwise heads for its post whenever it's free, and waits there.
@@ -151,6 +153,11 @@ fn clear_way(game: Game, geese: [Corner]) -> Int {
   hungry_doors(game).map(door => costs[door]).min() else 0
 }
 
+fn is_beside_trap(game: Game, turns: Int) -> Bool {
+  traps = shading(game)
+  game.moves().any(move => move is :step(to) and traps[to] is some(needed) and needed <= turns)
+}
+
 // The goose paces beside the pond, and may wait between its steps. Returns how many of the baker's
 // moves were judged.
 fn expect_him_to_press_on(place: Village, dawdles: Bool) -> Int {
@@ -161,9 +168,11 @@ fn expect_him_to_press_on(place: Village, dawdles: Bool) -> Int {
     (before, idle_turns) = (copy bout.game, bout.idle_turns())
     move_baker(edit bout, edit atlas)
 
-    // Until his bread is cold he may shy from a trap, if the goose can get at him.
-    is_bold =
-      idle_turns >= 10 or distances(before.village, home, unreachable)[before.baker] == unreachable
+    // If the goose can get at him, it takes him five turns to learn where it paces, and until his
+    // bread is cold he may shy from a trap.
+    is_bold = distances(before.village, home, unreachable)[before.baker] == unreachable
+      or idle_turns >= 10
+      or (idle_turns >= 5 and not is_beside_trap(before, foresight(idle_turns)))
     way = clear_way(before, [home, away])
     if is_bold and way < unreachable and bout.game.loaves == before.loaves {
       expect clear_way(bout.game, [home, away]) < way
@@ -183,7 +192,7 @@ test "if an open way to a waiting house is clear of the goose, each move takes h
   set_time_limit(8m)
   (is_shut_in, dawdles) = (each(true, false), each(false, true))
   var judged = 0
-  for seed in 0..40 {
+  for seed in 0..60 {
     var place = maze(u32(seed))
     if is_shut_in { shut_in_pond(edit place) }
     judged += expect_him_to_press_on(place, dawdles: dawdles)

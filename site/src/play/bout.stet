@@ -143,6 +143,12 @@ pub fn Bout.idle_turns(self) -> Size {
   @turns.count(turn => turn.before.turn == :baker and turn.before.loaves == @game.loaves)
 }
 
+// The corners where the goose has started more than one turn since the last delivery.
+pub fn Bout.goose_haunts(self) -> List<Corner> {
+  lately = @turns.filter(turn => turn.before.turn == :goose and turn.before.loaves == @game.loaves)
+  grid.all_corners.filter(corner => lately.count(turn => turn.before.goose == corner) > 1)
+}
+
 // The corner where the goose last waited, unless it has since chosen a step that doesn't lead back.
 pub fn Bout.goose_post(self) -> Corner? {
   var post: Corner? = none

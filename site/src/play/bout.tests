@@ -72,3 +72,11 @@ test "the goose's post is where it last waited, until it chooses to go somewhere
   expect bout_after(:both, lured + [Move.wait]).goose_post() == 16
   expect bout_after(:both, lured + [Move.step(15)]).goose_post() is none
 }
+
+test "the goose's haunts are the corners that it has kept to since the last delivery" {
+  pacing: List<Move> = [:wait, :step(16), :wait, :step(17)]
+  expect bout_after(:both, pacing).goose_haunts() == []
+  expect bout_after(:both, pacing + pacing[..2]).goose_haunts() == [17]
+  expect bout_after(:both, pacing + pacing).goose_haunts() == [16, 17]
+  expect bout_after(:both, pacing + pacing + [Move.step(8), :wait]).goose_haunts() == []
+}

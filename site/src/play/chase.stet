@@ -106,7 +106,13 @@ pub fn make_due_move() {
 fn computer_choice() -> Move {
   var atlas = Atlas()
   match @bout.game.turn {
-    :baker => baker.choose(@bout.game, @bout.idle_turns(), edit atlas, post: @bout.goose_post())
+    :baker => baker.choose(
+      @bout.game,
+      @bout.idle_turns(),
+      edit atlas,
+      post: @bout.goose_post(),
+      haunts: @bout.goose_haunts(),
+    )
     :goose => goose.choose(@bout.game, edit atlas)
   }
 }

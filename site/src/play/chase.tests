@@ -1,9 +1,10 @@
 // The rules are proved of a `Game`. These check that the page shows that game, and that its
 // controls make the moves that they name.
 import random
-import test_tabs { BrowserTab, css, wait }
+import test_tabs { BrowserTab, css, open_tab, wait }
+import ../rules/game { turn_limit }
 import ../rules/grid { Corner }
-import ../rules/samples { hamlet, scribble }
+import ../rules/samples { hamlet, pave, scribble }
 import ../rules/traps { leaves_baker_trapped, shading }
 import ../screen { expect_map, expect_only, open_village }
 
@@ -157,4 +158,32 @@ test "starting over, changing sides or reloading puts back the gates and the loa
   }
 
   expect_chase(tab, Game(hamlet()))
+}
+
+// Plays the goose by pressing these keys in turn, and returns the verdict at the end.
+fn verdict_after_pacing(tab: BrowserTab, keys: [Str]) -> List<Text> {
+  screen.play(tab, ["Mute", "Goose"])
+  for turn in 0..turn_limit {
+    if tab.count(css(".ending")) > 0 { break }
+    tab.press(keys[turn % keys.size])
+    wait(500ms)
+  }
+
+  tab.texts(css(".verdict"))
+}
+
+test "the computer's baker doesn't wait for the goose to open a gate" {
+  set_time_limit(2m)
+  tab = open_tab("/?village=HGNOTAfxBBBBRFEEEAQBAAAAAAAAAAAQ")
+  expect verdict_after_pacing(tab, ["a", "d"]) == ["The baker wins in 15 turns."]
+}
+
+test "nor for a goose that paces beside the short way to go off, if there's a long one" {
+  set_time_limit(2m)
+  var place = Village.on_grass([4, 5, 11, 12, 18, 0, 9]) else panic("the sites are distinct")
+  pave(edit place, [16, 9, 3, 2, 1, 0, 6, 13, 19, 26, 27, 28, 29, 30, 31, 25, 18, 12, 5, 4, 3])
+  pave(edit place, [5, 11])
+  expect verdict_after_pacing(open_village(place), ["x", "w"])
+    .join("")
+    .starts_with("The baker wins")
 }
