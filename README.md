@@ -8,13 +8,9 @@ It's written in Stet, whose pages are experimental. It has been tried only in Ch
     stet prove && stet test
     stet release        # writes the site to site/dist
 
-## An open question
-
-Should the page also choose for a lured goose that has more than one move? The ticket that has it walk by itself speaks of presses for "the only move on offer", and none of its cases has a choice. A choice can decide the chase, and the shading counts on the goose being free to make it, so it's left to the player.
-
 ## Playing
 
-- Play the baker or the goose against the computer, or both with a friend. Press a ring to step. Press a gate to go through and shut it, or to honk it open. Press Toss and then a ring to toss the crust. "How to play" lists the keys. A button keeps the focus while it can't be pressed, as Wait does through the computer's turn, and a held Enter presses it only once.
+- Play the baker or the goose against the computer, or both with a friend. Press a ring to step. Press a gate to go through and shut it, or to honk it open. Press Toss and then a ring to toss the crust. "How to play" lists the keys. They go by letter, and are laid out for a QWERTY keyboard. A button keeps the focus while it can't be pressed, as Wait does through the computer's turn, and a held Enter presses it only once.
 - The baker starts each chase with one crust. He may spend a turn tossing it to a corner one or two streets away, by a way with no shut gate. It may pass over the goose, but can't land on either of them. It stays there until it's eaten, and never feeds a house.
 - The goose is lured whenever it could walk to the tossed crust. It can't then wait or honk, and has to step along a shortest way there, unless it catches a baker who's a step away. If it starts its turn on the crust it can only eat, and after that it's free.
 - When a person's lured goose has only one move, the page makes it, after the same pause as the computer's. That includes the meal, and a catch of a baker who stands in its only way. Meanwhile the status says "The goose follows the crust…", and no button or key makes a move. The baker still has his turn in between. If the goose has a choice, of two shortest ways or of a step and a catch, it waits for its player.
