@@ -71,7 +71,9 @@ test "holding any key but Undo's does no more than pressing it once, whoever is 
   for command in commands.filter(command => command.id != :undo) {
     chord = command.keys.split('+').list()
     for part in chord { tab.key_down(part) }
-    wait(1s)
+
+    // That's time for the computer to reply, and for its honk to go.
+    wait(2s)
     after_one_press = tab.screen()
     tab.key_repeat(chord[chord.size - 1])
     wait(1s)
