@@ -43,7 +43,7 @@ The proofs are about the game itself. Three things that the rules below share ar
 | The baker has one crust, which goes one or two streets and never feeds a house. | All of that. It starts in the basket. He may toss it to any corner within two streets, by a way with no shut gate, apart from his own and the goose's. Nobody moves as he does. It stays put until it's eaten, and never goes back in the basket. | That it hides no trap's number. |
 | A corner is shaded just when the goose could force a catch with the baker on it, in the turns that it has left. | In any village and game, all such corners are shaded and no others, each with the fewest turns. Nothing is shaded once the chase is over. Working it out always finishes, and never crashes. | |
 | A move into a trap is marked in red. | A move of the baker's counts as red just when the goose could then force a catch in time, with the gates and the crust as he leaves them. None of the goose's does. | |
-| A hint that has found no win is red only if all of the baker's moves are. | All of that, with tosses counted among his moves. Such a hint is always a move that he's allowed. | That the page shows that move, with its ring. |
+| A hint that has found no win is red only if all of the baker's moves are. | All of that, with tosses counted among his moves. Such a hint is always a move that he's allowed. | That a hint owns up when it has found no win, and that the page shows its move. |
 | Editing a street clears and recomputes all shading. | Only what an edit changes. A tool changes just the streets that it's used on. Moving a house, the bakery or the pond changes no street, and moves nothing else but one that it changes places with. | The rule itself. The shading is never stored, but worked out from the game on show. Also which streets a stroke touches, and Undo while drawing. |
 | No move is made while Draw a village is showing. | Nothing. | The rule itself, for the computer, the page and the keys, with and without an edit. Only a move makes a sound, but no test listens. |
 | They take turns, from the bakery and the pond. | The baker starts at the bakery with five loaves and the first move, and the goose at the pond. The game's list of moves has every step, shut, toss, honk, meal and wait that the rules allow, and no others. | That each move that a person can choose has a ring or a button, and that a person can't move for the computer. |
