@@ -1,6 +1,6 @@
 import test_tabs { BrowserTab, css, open_tab, wait }
 import ./map/layout { Point }
-import ./screen { open_hamlet, pieces, play, shaded }
+import ./screen { open_hamlet, pieces, play, shaded, wait_out_pause }
 
 with test_tabs
 
@@ -16,7 +16,7 @@ test "the goose replies to a step, and the baker can't move meanwhile" {
   tab.click("Step southeast")
   expect pieces(tab) == "C2 A4" and tab.is_visible("The goose is coming…")
   expect tab.count(css(".move")) == 0 and tab.is_disabled("Wait")
-  wait(500ms)
+  wait_out_pause()
   expect pieces(tab) == "C2 B4" and tab.is_visible("The goose went southwest.")
   expect tab.texts(css(".turns")) == ["1 of 60"]
 }

@@ -1,7 +1,7 @@
 // The focus stays where the person put it, even on a button that can't be pressed just now.
 import test_tabs { BrowserTab, css, wait }
 import ./rules/samples { town }
-import ./screen { open_village, play }
+import ./screen { open_village, play, wait_out_pause }
 
 with test_tabs
 
@@ -11,7 +11,7 @@ fn expect_focus_to_stay(tab: BrowserTab, button: Str, keys: [Str]) {
   for chord in keys {
     tab.press(chord)
     expect (button, tab.is_focused(button)) == (button, true)
-    wait(500ms)
+    wait_out_pause()
     expect (button, tab.is_focused(button)) == (button, true)
   }
 }
@@ -44,7 +44,7 @@ test "the turn's coming back doesn't take the focus from where the person has mo
   play(tab, ["Mute", each("Baker", "Goose")])
   tab.press_in("Wait", "enter")
   tab.focus("Copy link")
-  wait(500ms)
+  wait_out_pause()
   expect tab.is_enabled("Wait") and tab.is_focused("Copy link")
 }
 

@@ -1,6 +1,6 @@
-// Ways for the page tests to read the map.
+// What the page tests share: ways to open the page, to read it and to play.
 import test_tabs { BrowserTab, css, open_tab, wait }
-import ./map/layout { outline, position }
+import ./map/layout { Point, outline, position }
 import ./rules/deliveries { is_fed }
 import ./rules/game { Game }
 import ./rules/grid { Corner }
@@ -8,6 +8,9 @@ import ./rules/postcode
 import ./rules/samples
 import ./rules/traps { shading }
 import ./rules/village { Village, house_count, pond }
+
+// The page waits this long before it moves for the computer or for a lured goose.
+pub const pause = 450ms
 
 pub fn open_village(village: Village) -> BrowserTab {
   open_tab("/?village={postcode.encode(village)}")
@@ -24,11 +27,37 @@ pub fn open_village(village: Village) -> BrowserTab {
 //           D3
 pub fn open_hamlet() -> BrowserTab { open_village(samples.hamlet()) }
 
+// Opens a chase as Both, with the sound off, in which each side has waited this many times.
+pub fn open_for_two(address: Str = "/", waits: Size = 0) -> BrowserTab {
+  tab = open_tab(address)
+  play(tab, ["Mute", "Both"])
+  press_each(tab, "ss".repeat(waits))
+  tab
+}
+
+pub fn open_easel(village: Village) -> BrowserTab {
+  tab = open_village(village)
+  tab.click("Draw a village")
+  tab
+}
+
 // The corners where the baker and the goose are drawn.
 pub fn pieces(tab: BrowserTab) -> Text {
   corners =
     ["baker", "goose"].map(role => tab.attribute(css("[data-role={role}]"), "data-at") else "?")
   corners.join(" ")
+}
+
+// Where the pieces are, whose move it is, and the tally of turns.
+pub fn standing(tab: BrowserTab) -> List<Text> {
+  [pieces(tab)] + tab.texts(css(".news h2, .turns"))
+}
+
+// Where the map and the tally each say that the crust is.
+pub fn crust(tab: BrowserTab) -> Text {
+  tally = tab.attribute(css(".spare"), "aria-label") else "?"
+  if tab.count(css("[data-crust]")) == 0 { return tally }
+  "{tally} {tab.attribute(css("[data-crust]"), "data-crust") else "?"}"
 }
 
 // Each shaded corner, with the number that's written on it.
@@ -81,16 +110,11 @@ pub fn expect_only(tab: BrowserTab, kind: Str, selectors: [Text]) {
   expect tab.count(css(kind)) == selectors.size
 }
 
-// Presses each control, and gives the computer time to reply.
-pub fn play(tab: BrowserTab, labels: [Str]) {
-  for label in labels {
-    tab.click(label)
-    wait(500ms)
-  }
-}
-
-pub fn press_each(tab: BrowserTab, keys: Str) {
-  for letter in keys.chars { tab.press("{letter}") }
+// These are all that the mover can do.
+pub fn expect_moves(tab: BrowserTab, labels: [Str]) {
+  buttons = ["Wait", "Eat", "Toss"].filter(name => tab.is_visible(name) and tab.is_enabled(name))
+  expect labels.filter(label => not tab.is_enabled(label)) == []
+  expect tab.count(css(".move")) + buttons.size == labels.size
 }
 
 // The pixels between two elements' boxes. It's negative if they overlap.
@@ -101,8 +125,41 @@ pub fn gap(tab: BrowserTab, one: Str, other: Str) -> F64 {
   max(across, down)
 }
 
+// Gives the page time to make a move that's due, and not the one after it.
+pub fn wait_out_pause() { wait(pause + 50ms) }
+
+// Presses each control, and gives the computer time to reply.
+pub fn play(tab: BrowserTab, labels: [Str]) {
+  for label in labels {
+    tab.click(label)
+    wait_out_pause()
+  }
+}
+
+pub fn press_each(tab: BrowserTab, keys: Str) {
+  for letter in keys.chars { tab.press("{letter}") }
+}
+
+// The goose has yet to reply.
+pub fn toss(tab: BrowserTab, corner: Str) {
+  play(tab, ["Toss"])
+  tab.click("Toss the crust to {corner}")
+}
+
+// A small edit of the first village, made at the easel. It leaves the traps as they were.
+pub fn hang_a_gate(tab: BrowserTab) {
+  tab.click("Gate")
+  tab.press_in("Street A4-A5", "enter")
+}
+
+// Where a corner is, in pixels from the top left of the map, while a brush is in use.
+pub fn brush_point(tab: BrowserTab, corner: Corner) -> Point {
+  scale = tab.bounding_box(css(".brush")).width / layout.width
+  Point { x: position(corner).x * scale, y: position(corner).y * scale }
+}
+
 // Moves the pointer to a corner, while a brush is in use.
 pub fn point_at(tab: BrowserTab, corner: Corner) {
-  scale = tab.bounding_box(css(".brush")).width / layout.width
-  tab.point_at(css(".brush"), position(corner).x * scale, position(corner).y * scale)
+  at = brush_point(tab, corner)
+  tab.point_at(css(".brush"), at.x, at.y)
 }

@@ -1,6 +1,6 @@
 // A phone that's held sideways, where a swipe on the map would draw.
 import test_tabs { BrowserTab, css, open_blank_tab, open_tab }
-import ./map/layout { position }
+import ./screen { brush_point }
 
 with test_tabs
 
@@ -47,9 +47,9 @@ test "getting to the tools leaves the drawing alone, and a stroke on the map sti
   expect tab.address() == "/" and tab.stored(:local, "drawing") is none
   expect tab.is_disabled("Undo") and tab.is_visible("Grass A3-A4")
 
-  scale = tab.bounding_box(css(".brush")).width / layout.width
-  tab.finger_down(css(".brush"), position(2).x * scale, position(2).y * scale)
-  tab.finger_move(css(".brush"), position(3).x * scale, position(3).y * scale)
+  (from, to) = (brush_point(tab, 2), brush_point(tab, 3))
+  tab.finger_down(css(".brush"), from.x, from.y)
+  tab.finger_move(css(".brush"), to.x, to.y)
   tab.finger_up()
   expect tab.is_visible("Street A3-A4") and tab.stored(:local, "drawing") is not none
 }

@@ -1,21 +1,16 @@
-import test_tabs { BrowserTab, css, open_tab, wait }
-import ../map/layout { position }
+import test_tabs { css, open_tab, wait }
 import ../rules/game { Game }
 import ../rules/samples { hamlet, lane, played }
-import ../screen { expect_map, open_hamlet, pieces, play, point_at, shaded }
+import ../screen {
+  brush_point, expect_map, open_easel, open_hamlet, pieces, play, point_at, shaded,
+}
 
 with test_tabs
 
 const hamlet_traps = "A1:6 B1:6 B3:6 C1:6 C2:6 C3:6 C4:1 D3:6"
 
-fn open_easel() -> BrowserTab {
-  tab = open_hamlet()
-  tab.click("Draw a village")
-  tab
-}
-
 test "editing a street clears the shading and works it out again" {
-  tab = open_easel()
+  tab = open_easel(hamlet())
   expect shaded(tab) == hamlet_traps
   play(tab, ["Erase", "Open gate C2-C3"])
   expect shaded(tab) == "A1:7 C4:1"
@@ -28,7 +23,7 @@ test "editing a street clears the shading and works it out again" {
 }
 
 test "a gate is shut, taken down and hung again" {
-  tab = open_easel()
+  tab = open_easel(hamlet())
   play(tab, ["Gate", "Open gate C2-C3"])
   expect shaded(tab) == "A1:7 C4:1" and tab.count(css(".board .shut")) == 1
   play(tab, ["Shut gate C2-C3"])
@@ -38,7 +33,7 @@ test "a gate is shut, taken down and hung again" {
 }
 
 test "a stroke lays streets until it's let go, and is one step to undo" {
-  tab = open_easel()
+  tab = open_easel(hamlet())
   point_at(tab, 0)
   tab.pointer_down()
   point_at(tab, 2)
@@ -53,13 +48,13 @@ test "a stroke lays streets until it's let go, and is one step to undo" {
 }
 
 test "only the streets that have been laid are paved in the picture" {
-  tab = open_easel()
+  tab = open_easel(hamlet())
   play(tab, ["Clear streets", "Grass A1-A2"])
   expect tab.attribute(css(".streets[stroke='#f3e4bb']"), "d") == "M132 125L275 133"
 }
 
 test "moving the pond moves the goose, and a move that's left half done is dropped" {
-  tab = open_easel()
+  tab = open_easel(hamlet())
   play(tab, ["Move", "Pick up the pond", "Put it at C4"])
   expect pieces(tab) == "C2 C4"
   play(tab, ["Pick up the bakery", "Chase", "Draw a village"])
@@ -122,7 +117,7 @@ test "an edit drops the old par" {
 
 test "a drawing outlasts a new village and a closed tab" {
   set_time_limit(2m)
-  tab = open_easel()
+  tab = open_easel(hamlet())
   expect tab.is_disabled("Last drawing")
   play(tab, ["Erase", "Open gate C2-C3", "New village"])
   tab.close()
@@ -132,17 +127,16 @@ test "a drawing outlasts a new village and a closed tab" {
 }
 
 test "a second finger doesn't pave the ground between the two" {
-  tab = open_easel()
-  scale = tab.bounding_box(css(".brush")).width / layout.width
-  (left, right) = (position(0), position(3))
-  tab.finger_down(css(".brush"), left.x * scale, left.y * scale)
-  tab.finger_down(css(".brush"), right.x * scale, right.y * scale, finger: 2)
-  tab.finger_move(css(".brush"), left.x * scale - 20.0, left.y * scale)
+  tab = open_easel(hamlet())
+  (left, right) = (brush_point(tab, 0), brush_point(tab, 3))
+  tab.finger_down(css(".brush"), left.x, left.y)
+  tab.finger_down(css(".brush"), right.x, right.y, finger: 2)
+  tab.finger_move(css(".brush"), left.x - 20.0, left.y)
   expect tab.is_disabled("Undo")
 }
 
 test "undoing in the middle of a stroke ends the stroke" {
-  tab = open_easel()
+  tab = open_easel(hamlet())
   point_at(tab, 0)
   tab.pointer_down()
   point_at(tab, 1)

@@ -1,20 +1,18 @@
 // The chase stands still while Draw a village is showing.
 import test_tabs { BrowserTab, css, open_tab, wait }
-import ../play/crust { crust, open_for_two, toss }
-import ../screen { pieces, play, press_each }
+import ../screen {
+  crust, hang_a_gate, open_for_two, pause, pieces, play, press_each, standing, toss,
+}
 
 with test_tabs
-
-// Where the pieces are, whose move it is, and the tally of turns.
-fn standing(tab: BrowserTab) -> List<Text> { [pieces(tab)] + tab.texts(css(".news h2, .turns")) }
 
 test "the computer's baker makes no delivery after an edit, until the chase is back" {
   set_time_limit(2m)
   tab = open_tab("/?village=OVafXHDRBUFWRhVFSUQFFUVYAkQUkREU")
   play(tab, ["Goose", "Draw a village"])
-  for (lane, pause) in [("D1-D2", 2s), ("D1-E1", 5s)] {
+  for (lane, time) in [("D1-D2", 2s), ("D1-E1", 5s)] {
     tab.click("Grass {lane}")
-    wait(pause)
+    wait(time)
   }
 
   tab.click("Play in this village")
@@ -31,7 +29,7 @@ test "a lured goose takes its step only once the chase is back, after a whole pa
   tab.click("Draw a village")
   wait(5s)
   tab.click("Chase")
-  wait(440ms)
+  wait(pause - 10ms)
   expect pieces(tab) == "B2 A4" and crust(tab) == "Tossed C2"
   wait(20ms)
   expect standing(tab) == ["B2 B4", "Your move, baker", "1 of 60"]
@@ -54,8 +52,7 @@ fn draw(tab: BrowserTab, doing: Doing) -> Bool {
     :look => tab.click("Move")
     :press_keys => press_each(tab, "weadzxsth?")
     :edit_street | :edit_and_undo => {
-      tab.click("Gate")
-      tab.press_in("Street A4-A5", "enter")
+      hang_a_gate(tab)
       if doing == :edit_and_undo { play(tab, ["Undo"]) }
     }
     :clear => tab.click("Clear streets")
@@ -77,7 +74,7 @@ test "whoever is due, and whatever is done at the easel, the move is made only a
   starts_over = draw(tab, doing)
   wait(5s)
   tab.click("Chase")
-  wait(440ms)
+  wait(pause - 10ms)
   back = standing(tab)
   if starts_over {
     expect (back[0], back[2]) == ("B2 A4", "0 of 60")

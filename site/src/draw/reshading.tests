@@ -8,15 +8,9 @@ import ../rules/grid { Corner, Lane }
 import ../rules/samples { lane, ribbon, scribble, town }
 import ../rules/traps { shading }
 import ../rules/village { Street, Village, landmark_count, pond }
-import ../screen { expect_map, open_village, play, point_at, shaded }
+import ../screen { expect_map, open_easel, play, point_at, shaded }
 
 with test_tabs
-
-fn open_easel(village: Village) -> BrowserTab {
-  tab = open_village(village)
-  tab.click("Draw a village")
-  tab
-}
 
 // The edit has to be one that changes the shading, or stale shading would pass.
 fn expect_reshaded(tab: BrowserTab, edit village: Village, edited: Lane, street: Street) {

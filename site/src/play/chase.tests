@@ -1,12 +1,12 @@
 // The rules are proved of a `Game`. These check that the page shows that game, and that its
 // controls make the moves that they name.
 import random
-import test_tabs { BrowserTab, css, open_tab, wait }
+import test_tabs { BrowserTab, css, open_tab }
 import ../rules/game { turn_limit }
 import ../rules/grid { Corner }
 import ../rules/samples { hamlet, pave, scribble }
 import ../rules/traps { leaves_baker_trapped, shading }
-import ../screen { expect_map, expect_only, open_village }
+import ../screen { expect_map, expect_only, open_village, wait_out_pause }
 
 with test_tabs
 
@@ -120,7 +120,7 @@ fn random_bout(seed: u32, steps: Int, may_toss: Bool) -> List<Move> {
       move = rng.choice(moves) else panic("there's always a move")
       by_key = rng.below(2) == 0
       if needs_no_press(game) {
-        wait(500ms)
+        wait_out_pause()
       } else {
         make_move(tab, game, move, by_key: by_key)
         earlier.push(game)
@@ -166,7 +166,7 @@ fn verdict_after_pacing(tab: BrowserTab, keys: [Str]) -> List<Text> {
   for turn in 0..turn_limit {
     if tab.count(css(".ending")) > 0 { break }
     tab.press(keys[turn % keys.size])
-    wait(500ms)
+    wait_out_pause()
   }
 
   tab.texts(css(".verdict"))

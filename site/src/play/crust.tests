@@ -1,27 +1,18 @@
 // The crust, as the page shows it. These are played in the first village unless they say otherwise.
 import test_tabs { BrowserTab, css, open_blank_tab, open_tab, wait }
-import ../screen { gap, open_hamlet, pieces, play, press_each, shaded }
+import ../screen {
+  crust, expect_moves, gap, hang_a_gate, open_for_two, open_hamlet, pieces, play, press_each,
+  shaded, toss, wait_out_pause,
+}
 import ../rules/grid
 
 with test_tabs
-
-pub fn open_for_two(address: Str = "/") -> BrowserTab {
-  tab = open_tab(address)
-  play(tab, ["Mute", "Both"])
-  tab
-}
-
-// The goose has yet to reply.
-pub fn toss(tab: BrowserTab, corner: Str) {
-  play(tab, ["Toss"])
-  tab.click("Toss the crust to {corner}")
-}
 
 // The goose has only one move, so there's nothing to press, and the page makes it.
 fn expect_goose_to_follow(tab: BrowserTab, deed: Str) {
   expect_moves(tab, [])
   expect tab.is_visible("The goose follows the crust…")
-  wait(500ms)
+  wait_out_pause()
   expect tab.texts(css(".latest")) == ["The goose {deed}."]
 }
 
@@ -31,20 +22,6 @@ fn tosses(tab: BrowserTab, kind: Str = ".move") -> Text {
     .filter(corner => tab.count(css("{kind}[aria-label='Toss the crust to {corner}']")) == 1)
   expect tab.count(css(".move")) == corners.size
   corners.join(" ")
-}
-
-// These are all that the mover can do.
-pub fn expect_moves(tab: BrowserTab, labels: [Str]) {
-  buttons = ["Wait", "Eat", "Toss"].filter(name => tab.is_visible(name) and tab.is_enabled(name))
-  expect labels.filter(label => not tab.is_enabled(label)) == []
-  expect tab.count(css(".move")) + buttons.size == labels.size
-}
-
-// Where the map and the tally each say that the crust is.
-pub fn crust(tab: BrowserTab) -> Text {
-  tally = tab.attribute(css(".spare"), "aria-label") else "?"
-  if tab.count(css("[data-crust]")) == 0 { return tally }
-  "{tally} {tab.attribute(css("[data-crust]"), "data-crust") else "?"}"
 }
 
 test "Toss offers the corners within two streets, and canceling costs nothing" {
@@ -91,7 +68,7 @@ test "a crust on a doorstep lures the goose there, and doesn't feed the house" {
 test "a goose on the crust can only eat, and Undo and Start over put the crust back" {
   tab = open_for_two()
   toss(tab, "C2")
-  wait(500ms)
+  wait_out_pause()
   play(tab, ["Wait", "Wait"])
   expect pieces(tab) == "B2 C2" and shaded(tab) == "B1:3 C1:3 D1:3 D2:3 E1:3 E2:3"
   tab.press_in("Wait", "enter")
@@ -150,10 +127,10 @@ test "a win after a toss says that he used the crust, and nothing of par" {
   tab = open_tab("/?village=MVafXHDRBUAWRhVFSUQFFUVYAkQUkREU")
   play(tab, ["Mute"])
   toss(tab, "D3")
-  wait(500ms)
+  wait_out_pause()
   for letter in "zxzeexxeexxdwwed".chars {
     tab.press("{letter}")
-    wait(500ms)
+    wait_out_pause()
   }
 
   expect crust(tab) == "Tossed D3" and tab.texts(css(".par")) != ["–"]
@@ -177,7 +154,7 @@ test "the computer's goose goes to the crust and eats it" {
   tab = open_tab("/")
   play(tab, ["Mute"])
   toss(tab, "B3")
-  wait(500ms)
+  wait_out_pause()
   play(tab, ["Wait", "Wait"])
   expect pieces(tab) == "B2 B3" and tab.is_visible("The goose ate the crust.")
 }
@@ -189,8 +166,8 @@ test "whatever starts the chase over puts the crust back, and ends his aim" {
   if each(true, false) { tab.click("Toss the crust to C2") }
   match each("Start over", "Baker", "edit", "reload") {
     "edit" => {
-      play(tab, ["Draw a village", "Gate"])
-      tab.press_in("Street A4-A5", "enter")
+      play(tab, ["Draw a village"])
+      hang_a_gate(tab)
       play(tab, ["Chase"])
     }
     "reload" => tab.reload()
@@ -206,7 +183,7 @@ test "only a person who has the baker's turn can aim" {
   tab.click(each("Goose", "Step west"))
   tab.press("t")
   expect tab.is_disabled("Toss")
-  wait(500ms)
+  wait_out_pause()
   expect tab.count(css(".toss")) == 0 and tab.count(css(".move")) > 0
 }
 
@@ -215,7 +192,7 @@ test "the keyboard alone can toss, and a step's key does nothing meanwhile" {
   press_each(tab, "ta")
   expect pieces(tab) == "B2 A4" and tab.is_focused("Toss the crust to A1")
   for chord in ["tab", "enter"] { tab.press(chord) }
-  wait(500ms)
+  wait_out_pause()
   expect crust(tab) == "Tossed A2" and pieces(tab) == "B2 B4"
   tab.press("z")
   expect pieces(tab) == "C1 B4"
@@ -234,7 +211,7 @@ test "the crust hides no trap's number, even one that has moved aside for the ba
   tab = open_hamlet()
   play(tab, ["Mute", "Both", "Step west", "Wait", "Step northwest", "Wait"])
   toss(tab, "A1")
-  wait(500ms)
+  wait_out_pause()
   expect gap(tab, "[data-crust=A1]", "[data-trap=A1] .count") > 0.0
   tab.click("Step northeast")
   wait(400ms)
@@ -261,7 +238,7 @@ test "the computer's baker lures a waiting goose from the pond, and delivers eve
     ["northwest", "northeast", "west", "east", "southwest", "southeast"].map(way => "Step {way}")
   while tab.count(css(".ending")) == 0 {
     if tab.is_visible("The goose follows the crust…") or tab.is_visible("The baker hurries on…") {
-      wait(500ms)
+      wait_out_pause()
       continue
     }
 

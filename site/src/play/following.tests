@@ -1,26 +1,25 @@
 // A lured goose that walks to the crust by itself. These are played as Both in the first village
 // unless they say otherwise.
-import test_tabs { BrowserTab, css, open_tab, wait }
+import test_tabs { css, open_tab, wait }
 import ../rules/samples { hamlet, lane }
-import ../screen { open_village, pieces, play, press_each, shaded }
-import ./crust { crust, expect_moves, open_for_two, toss }
+import ../screen {
+  crust, expect_moves, hang_a_gate, open_for_two, open_village, pause, pieces, play, press_each,
+  shaded, standing, toss, wait_out_pause,
+}
 
 with test_tabs
-
-// The status's heading and the tally of turns.
-fn standing(tab: BrowserTab) -> List<Text> { tab.texts(css(".news h2, .turns")) }
 
 test "the goose takes one step after the computer's pause, and then it's the baker's move" {
   tab = open_for_two()
   toss(tab, "C2")
   tab.press("s")
-  wait(440ms)
-  expect pieces(tab) == "B2 A4" and standing(tab) == ["The goose follows the crust…", "1 of 60"]
+  wait(pause - 10ms)
+  expect standing(tab) == ["B2 A4", "The goose follows the crust…", "1 of 60"]
   wait(20ms)
   expect pieces(tab) == "B2 B4" and tab.is_visible("The goose went southwest.")
   expect shaded(tab) == "A3:1 A4:1 B3:1 B5:1 C4:1 E1:5 E2:5"
   wait(5s)
-  expect pieces(tab) == "B2 B4" and standing(tab) == ["Your move, baker", "1 of 60"]
+  expect standing(tab) == ["B2 B4", "Your move, baker", "1 of 60"]
 }
 
 test "during the pause there are no rings, and no button or key makes a move" {
@@ -41,7 +40,7 @@ test "during the pause there are no rings, and no button or key makes a move" {
 test "the goose walks to the crust and eats it, and then waits for its player" {
   tab = open_for_two()
   toss(tab, "C2")
-  wait(500ms)
+  wait_out_pause()
   for corner in ["B4", "B3", "C2"] {
     expect pieces(tab) == "B2 {corner}" and crust(tab) == "Tossed C2"
     play(tab, ["Wait"])
@@ -51,7 +50,7 @@ test "the goose walks to the crust and eats it, and then waits for its player" {
   expect shaded(tab) == "B1:2 B3:1 C1:1 D1:2 D2:1 D3:1 E1:2 E2:2"
   tab.click("Wait")
   wait(5s)
-  expect pieces(tab) == "B2 C2" and standing(tab) == ["Your move, goose", "5 of 60"]
+  expect standing(tab) == ["B2 C2", "Your move, goose", "5 of 60"]
 }
 
 test "the move isn't made if the chase starts over, or the toss is undone, during the pause" {
@@ -61,16 +60,16 @@ test "the move isn't made if the chase starts over, or the toss is undone, durin
   wait(300ms)
   match each("Start over", "Undo", "Baker", "edit") {
     "edit" => {
-      for control in ["Draw a village", "Gate"] { tab.click(control) }
-      tab.press_in("Street A4-A5", "enter")
+      tab.click("Draw a village")
+      hang_a_gate(tab)
       tab.click("Chase")
     }
     control => tab.click(control)
   }
 
   wait(5s)
-  expect pieces(tab) == "B2 A4" and crust(tab) == "In the basket"
-  expect standing(tab) == ["Your move, baker", "0 of 60"]
+  expect crust(tab) == "In the basket"
+  expect standing(tab) == ["B2 A4", "Your move, baker", "0 of 60"]
 }
 
 test "a toss in the new chase gets a whole pause of its own" {
@@ -89,12 +88,12 @@ test "the page's moves use the goose's last turns, and it stops at the draw" {
   tab = open_for_two()
   press_each(tab, "ss".repeat(58))
   toss(tab, "C2")
-  wait(500ms)
+  wait_out_pause()
   expect pieces(tab) == "B2 B4" and tab.is_visible("The goose is lured, with 1 turn left.")
   tab.click("Wait")
   wait(5s)
-  expect pieces(tab) == "B2 B3" and crust(tab) == "Tossed C2"
-  expect standing(tab) == ["The bread has gone cold", "60 of 60"]
+  expect crust(tab) == "Tossed C2"
+  expect standing(tab) == ["B2 B3", "The bread has gone cold", "60 of 60"]
 }
 
 test "the computer's baker has his turns between those of a person's lured goose" {
@@ -102,40 +101,40 @@ test "the computer's baker has his turns between those of a person's lured goose
   tab = open_tab("/?village=fdFADUPFVQVQFJRQBJVEFRQmZElURRQE")
   play(tab, ["Mute", "Goose", "Wait", "Wait", "Wait", "Wait", "Wait"])
   expect tab.is_visible("The baker tossed the crust to B2.")
-  expect standing(tab) == ["The goose follows the crust…", "6 of 60"]
+  expect standing(tab) == ["A3 C3", "The goose follows the crust…", "6 of 60"]
   for corners in ["A3 D3", "B4 D3", "B4 C2", "A4 C2", "A4 B2", "A5 B2", "A5 B2", "B6 B2"] {
-    wait(450ms)
+    wait(pause)
     expect pieces(tab) == corners
   }
 
   wait(5s)
-  expect crust(tab) == "Eaten" and standing(tab) == ["Your move, goose", "10 of 60"]
+  expect crust(tab) == "Eaten" and standing(tab) == ["B6 B2", "Your move, goose", "10 of 60"]
 
   // The goose's fifth wait was the last move that its player chose.
   tab.click("Undo")
   wait(5s)
-  expect crust(tab) == "In the basket" and standing(tab) == ["Your move, goose", "5 of 60"]
+  expect crust(tab) == "In the basket" and standing(tab) == ["A3 C3", "Your move, goose", "5 of 60"]
 }
 
 test "Undo goes back past the page's moves, so they aren't made again" {
   tab = open_for_two()
   toss(tab, "C2")
-  wait(500ms)
+  wait_out_pause()
   play(tab, ["Wait"])
   for (corners, turns) in [("B2 B4", "1 of 60"), ("B2 A4", "0 of 60")] {
     tab.click("Undo")
     wait(5s)
-    expect pieces(tab) == corners and standing(tab) == ["Your move, baker", turns]
+    expect standing(tab) == [corners, "Your move, baker", turns]
   }
 }
 
 test "a lured goose that could catch him instead waits for its player" {
   tab = open_for_two()
   toss(tab, "D3")
-  wait(500ms)
+  wait_out_pause()
   play(tab, ["Wait", "Wait", "Wait"])
   wait(5s)
-  expect pieces(tab) == "B2 C2" and standing(tab) == ["Your move, goose", "4 of 60"]
+  expect standing(tab) == ["B2 C2", "Your move, goose", "4 of 60"]
   expect_moves(tab, ["Step southeast", "Catch the baker"])
   play(tab, ["Hint", css(".hinted")])
   expect tab.is_visible("The baker is caught!")
@@ -165,7 +164,7 @@ test "the goose catches a baker who stands in its only way" {
 test "the computer's lured goose is still announced as the computer's" {
   tab = open_tab("/")
   toss(tab, "C2")
-  expect standing(tab) == ["The goose is coming…", "1 of 60"]
+  expect standing(tab) == ["B2 A4", "The goose is coming…", "1 of 60"]
 }
 
 test "the heading doesn't move the buttons" {

@@ -1,6 +1,6 @@
 import test_tabs { css, wait }
 import ../rules/samples { hamlet, lane, played, town }
-import ../screen { expect_map, open_hamlet, open_village, pieces, play }
+import ../screen { expect_map, open_hamlet, open_village, pieces, play, wait_out_pause }
 
 with test_tabs
 
@@ -95,7 +95,7 @@ test "holding Undo's keys goes on taking moves back" {
 test "Wait still has the focus when the computer has replied" {
   tab = open_village(town())
   tab.press_in("Wait", "enter")
-  wait(500ms)
+  wait_out_pause()
   expect tab.is_visible("The goose went southwest.") and tab.is_focused("Wait")
   tab.press("enter")
   expect tab.texts(css(".turns")) == ["2 of 60"]

@@ -1,18 +1,13 @@
 // "Each side has 60 turns", as the page shows it.
-import test_tabs { BrowserTab, css, open_tab, wait }
+import test_tabs { BrowserTab, css, wait }
 import ../rules/samples { hamlet }
 import ../rules/village { pond }
-import ../screen { expect_only, open_village, pieces, play, press_each, shaded }
+import ../screen {
+  expect_only, hang_a_gate, open_for_two, open_village, pieces, play, press_each, shaded,
+  wait_out_pause,
+}
 
 with test_tabs
-
-// Opens the first village for two people, who each wait this many times.
-fn open_after_waits(turns: Int) -> BrowserTab {
-  tab = open_tab("/")
-  play(tab, ["Mute", "Both"])
-  press_each(tab, "ss".repeat(turns))
-  tab
-}
 
 fn portraits(tab: BrowserTab) -> List<Text> {
   [".news", ".ending"].map(
@@ -32,7 +27,7 @@ fn expect_draw(tab: BrowserTab, loaves: Str) {
 
 test "the goose's 60th wait is a draw, and Undo gives it that turn again" {
   set_time_limit(2m)
-  tab = open_after_waits(60)
+  tab = open_for_two(waits: 60)
   expect_draw(tab, "5 loaves")
   drawn = tab.screen()
   press_each(tab, "sxh?")
@@ -50,7 +45,7 @@ const round = "zsxszsesesxsxsesesxsxsdswswsesds"
 
 test "the fifth loaf wins on the baker's 60th turn" {
   set_time_limit(2m)
-  tab = open_after_waits(44)
+  tab = open_for_two(waits: 44)
   press_each(tab, round)
   expect pieces(tab) == "B7 A4" and tab.is_visible("The baker wins in 60 turns.")
   expect portraits(tab) == ["baker", "baker"]
@@ -58,7 +53,7 @@ test "the fifth loaf wins on the baker's 60th turn" {
 
 test "a baker who needs a 61st turn draws" {
   set_time_limit(2m)
-  tab = open_after_waits(45)
+  tab = open_for_two(waits: 45)
   press_each(tab, round)
   expect pieces(tab) == "B6 A4"
   expect_draw(tab, "1 loaf")
@@ -69,7 +64,7 @@ const pounce = "szsaszsw"
 
 test "a catch wins on the goose's 60th turn" {
   set_time_limit(2m)
-  tab = open_after_waits(56)
+  tab = open_for_two(waits: 56)
   press_each(tab, pounce)
   expect pieces(tab) == "B2 B2" and tab.is_visible("The goose wins in 60 turns.")
   expect portraits(tab) == ["goose", "goose"] and tab.count(css(".honk")) == 1
@@ -77,7 +72,7 @@ test "a catch wins on the goose's 60th turn" {
 
 test "a goose that needs a 61st turn draws" {
   set_time_limit(2m)
-  tab = open_after_waits(57)
+  tab = open_for_two(waits: 57)
   press_each(tab, pounce)
   expect pieces(tab) == "B2 C2"
   expect_draw(tab, "5 loaves")
@@ -85,7 +80,7 @@ test "a goose that needs a 61st turn draws" {
 
 test "a honk on the last turn opens its gate, and doesn't look like a win" {
   set_time_limit(2m)
-  tab = open_after_waits(59)
+  tab = open_for_two(waits: 59)
   play(tab, ["Step southwest and shut the gate", "Honk open the gate at B2-C1"])
   expect tab.count(css(".board .shut")) == 0 and tab.is_visible("The goose honked a gate open.")
   expect_draw(tab, "5 loaves")
@@ -112,7 +107,7 @@ const first_traps = "A5:1 A6:2 B4:1 B7:3 E1:5 E2:5"
 
 test "a trap is unshaded once the goose has too few turns for it" {
   set_time_limit(2m)
-  tab = open_after_waits(55)
+  tab = open_for_two(waits: 55)
   expect shaded(tab) == first_traps
   for traps in ["A5:1 A6:2 B4:1 B7:3", "A5:1 A6:2 B4:1 B7:3", "A5:1 A6:2 B4:1", "A5:1 B4:1"] {
     press_each(tab, "ss")
@@ -126,7 +121,7 @@ test "a trap is unshaded once the goose has too few turns for it" {
 test "a move is red, and leaves him trapped, only if the catch would come in time" {
   set_time_limit(2m)
   (turns, red) = each((52, 3), (53, 2), (54, 0))
-  tab = open_after_waits(turns)
+  tab = open_for_two(waits: turns)
   press_each(tab, "xszs")
   expect pieces(tab) == "D2 A4"
   moves = ["Step southwest", "Step southeast", "Step southeast and shut the gate"]
@@ -137,7 +132,7 @@ test "a move is red, and leaves him trapped, only if the catch would come in tim
 
 test "while drawing, the goose has all 60 turns, and the chase keeps its own count" {
   set_time_limit(2m)
-  tab = open_after_waits(59)
+  tab = open_for_two(waits: 59)
   tab.click("Draw a village")
   expect shaded(tab) == first_traps
   tab.click("Chase")
@@ -146,7 +141,7 @@ test "while drawing, the goose has all 60 turns, and the chase keeps its own cou
 
 test "a hint says that no win was found once the round no longer fits" {
   set_time_limit(2m)
-  tab = open_after_waits(35)
+  tab = open_for_two(waits: 35)
 
   // The crust would make a shorter round, so the goose eats it and goes back to the pond.
   play(tab, ["Toss", "Toss the crust to B3", "Wait", "Wait"])
@@ -165,7 +160,7 @@ fn clock(tab: BrowserTab) -> List<Text> { tab.texts(css("[role=status] .reminder
 
 test "the status counts the goose's turns down from the baker's 50th" {
   set_time_limit(2m)
-  tab = open_after_waits(49)
+  tab = open_for_two(waits: 49)
   expect clock(tab) == ["49 of 60"]
   press_each(tab, "s")
   expect clock(tab) == ["The goose has 11 turns left.", "50 of 60"]
@@ -177,11 +172,11 @@ test "the status counts the goose's turns down from the baker's 50th" {
 
 test "whatever starts the chase over gives back all 60 turns" {
   set_time_limit(2m)
-  tab = open_after_waits(60)
+  tab = open_for_two(waits: 60)
   match each("Start over", "Play again", "Baker", "edit") {
     "edit" => {
-      play(tab, ["Draw a village", "Gate"])
-      tab.press_in("Street A4-A5", "enter")
+      play(tab, ["Draw a village"])
+      hang_a_gate(tab)
       play(tab, ["Chase"])
     }
     control => tab.click(control)
@@ -192,7 +187,7 @@ test "whatever starts the chase over gives back all 60 turns" {
 
 test "the countdown doesn't move the buttons, even beside a warning" {
   set_time_limit(2m)
-  tab = open_after_waits(49)
+  tab = open_for_two(waits: 49)
   top = tab.bounding_box("Wait").y
   press_each(tab, "xszsz")
   expect tab.has_text(css(".verdict"), "Trapped!") and tab.count(css(".reminder")) == 1
@@ -201,7 +196,7 @@ test "the countdown doesn't move the buttons, even beside a warning" {
 
 // He goes C1, D1 and waits twice, while the goose goes B4, B3, C2, D2. Then he asks for a hint.
 fn open_at_bay(waits: Size) -> BrowserTab {
-  tab = open_after_waits(waits)
+  tab = open_for_two(waits: waits)
   press_each(tab, "zzzaszsz")
   expect pieces(tab) == "D1 D2"
   tab.click("Hint")
@@ -219,7 +214,7 @@ test "a hint that has found no win gives a toss that forces a draw, and not a re
   expect tosses.has(tab.name_of(css(".hinted:not(.risky)")))
   while tab.count(css(".ending")) == 0 {
     if tab.is_disabled("Hint") {
-      wait(500ms)
+      wait_out_pause()
     } else {
       tab.click("Hint")
       tab.click(if tab.count(css(".hinted")) == 1 { css(".hinted") } else { "Wait" })
