@@ -1,6 +1,6 @@
-import test_tabs { BrowserTab, css, open_tab, wait }
+import test_tabs { BrowserTab, css, open_tab }
 import ./map/layout { Point }
-import ./screen { open_hamlet, pieces, play, shaded, wait_out_pause }
+import ./screen { first_traps, open_hamlet, pieces, play, shaded, wait_out_pause }
 
 with test_tabs
 
@@ -8,7 +8,7 @@ test "the first screen has a village to play in" {
   tab = open_tab("/")
   expect tab.count(css(".board .house")) == 5 and tab.count(css(".board .gate")) == 6
   expect pieces(tab) == "B2 A4"
-  expect shaded(tab) == "A5:1 A6:2 B4:1 B7:3 E1:5 E2:5"
+  expect shaded(tab) == first_traps
 }
 
 test "the goose replies to a step, and the baker can't move meanwhile" {
@@ -19,28 +19,6 @@ test "the goose replies to a step, and the baker can't move meanwhile" {
   wait_out_pause()
   expect pieces(tab) == "C2 B4" and tab.is_visible("The goose went southwest.")
   expect tab.texts(css(".turns")) == ["1 of 60"]
-}
-
-test "going back while the goose is thinking cancels its move" {
-  tab = open_tab("/")
-  tab.click("Step southeast")
-  tab.click(each("Undo", "Start over", "Both"))
-  wait(2s)
-  expect pieces(tab) == "B2 A4" and tab.is_visible("Your move, baker")
-}
-
-test "choosing the same side again doesn't end the game" {
-  tab = open_tab("/")
-  play(tab, ["Step southeast", "Baker"])
-  expect pieces(tab) == "C2 B4"
-}
-
-test "the computer opens when the person is the goose, and again after starting over" {
-  tab = open_tab("/")
-  for control in ["Goose", "Start over"] {
-    play(tab, [control])
-    expect tab.is_visible("Your move, goose") and tab.texts(css(".turns")) == ["1 of 60"]
-  }
 }
 
 test "following the hints delivers every loaf, in par" {

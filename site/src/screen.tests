@@ -2,15 +2,18 @@
 import test_tabs { BrowserTab, css, open_tab, wait }
 import ./map/layout { Point, outline, position }
 import ./rules/deliveries { is_fed }
-import ./rules/game { Game }
+import ./rules/game { Game, Move }
 import ./rules/grid { Corner }
 import ./rules/postcode
 import ./rules/samples
-import ./rules/traps { shading }
+import ./rules/traps { leaves_baker_trapped, shading }
 import ./rules/village { Village, house_count, pond }
 
 // The page waits this long before it moves for the computer or for a lured goose.
 pub const pause = 450ms
+
+// What `shaded` reads at the start of a chase in the first village.
+pub const first_traps = "A5:1 A6:2 B4:1 B7:3 E1:5 E2:5"
 
 pub fn open_village(village: Village) -> BrowserTab {
   open_tab("/?village={postcode.encode(village)}")
@@ -108,6 +111,82 @@ pub fn expect_map(tab: BrowserTab, game: Game) {
 pub fn expect_only(tab: BrowserTab, kind: Str, selectors: [Text]) {
   expect selectors.filter(selector => tab.count(css(selector)) != 1) == []
   expect tab.count(css(kind)) == selectors.size
+}
+
+// A step's name and its key, by how much it adds to the corner's number.
+pub fn heading(from: Corner, to: Corner) -> (Str, Str) {
+  match to - from {
+    -7 => ("northwest", "w")
+    -6 => ("northeast", "e")
+    -1 => ("west", "a")
+    1 => ("east", "d")
+    6 => ("southwest", "z")
+    else => ("southeast", "x")
+  }
+}
+
+// The name of a move's control. It doesn't ask the page's own `commentary.label`.
+pub fn control_for(game: Game, move: Move) -> Text {
+  match move {
+    :step(to) if to == game.baker => "Catch the baker"
+    :step(to) => "Step {heading(game.mover(), to).0}"
+    :step_and_shut(to) => "Step {heading(game.mover(), to).0} and shut the gate"
+    :toss(to) => "Toss the crust to {grid.name(to)}"
+    :honk(lane) => "Honk open the gate at {lane.name()}"
+    :eat => "Eat"
+    :wait => "Wait"
+  }
+}
+
+// The map has a ring for each of these moves, and for no other.
+pub fn expect_rings(tab: BrowserTab, game: Game, moves: [Move]) {
+  rings = moves.filter(move => move is not :wait | :eat).map(move => {
+    color = if leaves_baker_trapped(game, move) { ".risky" } else { ":not(.risky)" }
+    ".move{color}[aria-label='{control_for(game, move)}']"
+  })
+
+  expect_only(tab, ".move", rings)
+
+  // Whatever kind of control a move has, it warns of a trap just when there is one.
+  risky = moves.filter(move => leaves_baker_trapped(game, move))
+  warned =
+    moves.filter(move => tab.attribute(control_for(game, move), "aria-description") is not none)
+  expect warned == risky
+  expect tab.count(css(".risky")) == risky.size
+}
+
+// The page moves a lured goose that has no choice.
+pub fn needs_no_press(game: Game) -> Bool {
+  game.turn == :goose and game.is_lured() and game.moves().size == 1
+}
+
+// Reads back the map, the status, the tally and the controls of a chase that's played as Both.
+pub fn expect_chase(tab: BrowserTab, game: Game) {
+  expect_map(tab, game)
+  expect tab.count(css(".basket .gone")) == 5 - game.loaves
+  expect (tab.count(css(".spare .gone")) == 0) == (game.crust == :in_basket)
+  expect tab.has_text(css(".verdict"), "lured") == (game.is_lured() and not game.is_over())
+  expect tab.is_visible("The goose follows the crust…") == needs_no_press(game)
+  offered = if needs_no_press(game) { List<Move>() } else { game.moves() }
+  expect_rings(tab, game, offered.filter(move => move is not :toss(_)))
+
+  buttons = [
+    ("Wait", offered.has(:wait)),
+    ("Eat", false),
+    ("Toss", offered.any(move => move is :toss(_))),
+    ("Hint", not offered.is_empty()),
+  ]
+  for (name, is_allowed) in buttons {
+    expect (name, tab.is_visible(name) and tab.is_enabled(name)) == (name, is_allowed)
+  }
+
+  verdict = match (game.winner(), shading(game)[game.baker]) {
+    (some(winner), _) => "The {winner.name} wins"
+    (none, some(turns)) => "can catch him in {turns} turn"
+    (none, none) => "the baker can get away"
+  }
+
+  expect tab.has_text(css(".verdict"), verdict)
 }
 
 // These are all that the mover can do.

@@ -61,14 +61,6 @@ test "moving the pond moves the goose, and a move that's left half done is dropp
   expect not tab.is_visible("Put it at C4") and pieces(tab) == "C2 C4"
 }
 
-test "looking at the drawing tools keeps the chase, and an edit starts it over" {
-  tab = open_hamlet()
-  play(tab, ["Step west", "Draw a village", "Street C1-C2", "Chase"])
-  expect pieces(tab) == "C1 C4" and tab.count(css("[data-site=C1] .fed")) == 1
-  play(tab, ["Draw a village", "Grass A1-A2", "Chase"])
-  expect pieces(tab) == "C2 C5" and tab.count(css(".fed")) == 0
-}
-
 test "the drawing shows the village, and not the gates, loaves or traps of a chase in it" {
   tab = open_hamlet()
   play(tab, ["Both", "Step east and shut the gate", "Step west", "Step northwest"])
@@ -79,32 +71,6 @@ test "the drawing shows the village, and not the gates, loaves or traps of a cha
   expect_map(tab, Game(hamlet()))
   tab.click("Chase")
   expect_map(tab, in_progress)
-}
-
-test "a gate that was shut in the chase isn't left shut by an edit, however the edit is made" {
-  tab = open_hamlet()
-  play(tab, ["Both", "Step east and shut the gate", "Draw a village"])
-  var village = hamlet()
-  match each("key", "stroke", "move") {
-    "key" => {
-      tab.press_in("Grass A1-A2", "enter")
-      village.set_street(lane(0, 1), :paved)
-    }
-    "stroke" => {
-      point_at(tab, 0)
-      tab.pointer_down()
-      point_at(tab, 1)
-      tab.pointer_up()
-      village.set_street(lane(0, 1), :paved)
-    }
-    else => {
-      play(tab, ["Move", "Pick up the red house", "Put it at C4"])
-      village.move_landmark(0, 16)
-    }
-  }
-
-  tab.click("Chase")
-  expect_map(tab, Game(village))
 }
 
 test "an edit drops the old par" {

@@ -8,7 +8,7 @@ import ../rules/grid { Corner, Lane }
 import ../rules/samples { lane, ribbon, scribble, town }
 import ../rules/traps { shading }
 import ../rules/village { Street, Village, landmark_count, pond }
-import ../screen { expect_map, open_easel, play, point_at, shaded }
+import ../screen { expect_map, first_traps, open_easel, play, point_at, shaded }
 
 with test_tabs
 
@@ -23,7 +23,7 @@ fn expect_reshaded(tab: BrowserTab, edit village: Village, edited: Lane, street:
 test "a new street out of a dead end clears its shading, until a gate shuts it" {
   var village = town()
   tab = open_easel(village)
-  expect shaded(tab) == "A5:1 A6:2 B4:1 B7:3 E1:5 E2:5"
+  expect shaded(tab) == first_traps
   tab.click("Grass E2-E3")
   expect shaded(tab) == "A5:1 A6:2 B4:1 B7:3"
   expect_reshaded(tab, edit village, lane(27, 28), :paved)

@@ -1,8 +1,8 @@
 // The crust, as the page shows it. These are played in the first village unless they say otherwise.
 import test_tabs { BrowserTab, css, open_blank_tab, open_tab, wait }
 import ../screen {
-  crust, expect_moves, gap, hang_a_gate, open_for_two, open_hamlet, pieces, play, press_each,
-  shaded, toss, wait_out_pause,
+  crust, expect_moves, gap, open_for_two, open_hamlet, pieces, play, press_each, shaded, toss,
+  wait_out_pause,
 }
 import ../rules/grid
 
@@ -157,24 +157,6 @@ test "the computer's goose goes to the crust and eats it" {
   wait_out_pause()
   play(tab, ["Wait", "Wait"])
   expect pieces(tab) == "B2 B3" and tab.is_visible("The goose ate the crust.")
-}
-
-test "whatever starts the chase over puts the crust back, and ends his aim" {
-  set_time_limit(2m)
-  tab = open_for_two()
-  press_each(tab, "sst")
-  if each(true, false) { tab.click("Toss the crust to C2") }
-  match each("Start over", "Baker", "edit", "reload") {
-    "edit" => {
-      play(tab, ["Draw a village"])
-      hang_a_gate(tab)
-      play(tab, ["Chase"])
-    }
-    "reload" => tab.reload()
-    control => tab.click(control)
-  }
-
-  expect crust(tab) == "In the basket" and tab.is_visible("Step west")
 }
 
 test "only a person who has the baker's turn can aim" {

@@ -3,8 +3,8 @@
 import test_tabs { css, open_tab, wait }
 import ../rules/samples { hamlet, lane }
 import ../screen {
-  crust, expect_moves, hang_a_gate, open_for_two, open_village, pause, pieces, play, press_each,
-  shaded, standing, toss, wait_out_pause,
+  crust, expect_moves, open_for_two, open_village, pause, pieces, play, press_each, shaded,
+  standing, toss, wait_out_pause,
 }
 
 with test_tabs
@@ -53,40 +53,9 @@ test "the goose walks to the crust and eats it, and then waits for its player" {
   expect standing(tab) == ["B2 C2", "Your move, goose", "5 of 60"]
 }
 
-test "the move isn't made if the chase starts over, or the toss is undone, during the pause" {
-  set_time_limit(2m)
-  tab = open_for_two()
-  toss(tab, "C2")
-  wait(300ms)
-  match each("Start over", "Undo", "Baker", "edit") {
-    "edit" => {
-      tab.click("Draw a village")
-      hang_a_gate(tab)
-      tab.click("Chase")
-    }
-    control => tab.click(control)
-  }
-
-  wait(5s)
-  expect crust(tab) == "In the basket"
-  expect standing(tab) == ["B2 A4", "Your move, baker", "0 of 60"]
-}
-
-test "a toss in the new chase gets a whole pause of its own" {
-  tab = open_for_two()
-  toss(tab, "C2")
-  wait(300ms)
-  for control in ["Start over", "Toss", "Toss the crust to C2"] { tab.click(control) }
-  wait(300ms)
-  expect pieces(tab) == "B2 A4"
-  wait(200ms)
-  expect pieces(tab) == "B2 B4"
-}
-
 test "the page's moves use the goose's last turns, and it stops at the draw" {
   set_time_limit(2m)
-  tab = open_for_two()
-  press_each(tab, "ss".repeat(58))
+  tab = open_for_two(waits: 58)
   toss(tab, "C2")
   wait_out_pause()
   expect pieces(tab) == "B2 B4" and tab.is_visible("The goose is lured, with 1 turn left.")

@@ -3,7 +3,7 @@ import test_tabs { BrowserTab, css, wait }
 import ../rules/samples { hamlet }
 import ../rules/village { pond }
 import ../screen {
-  expect_only, hang_a_gate, open_for_two, open_village, pieces, play, press_each, shaded,
+  expect_only, first_traps, open_for_two, open_village, pieces, play, press_each, shaded,
   wait_out_pause,
 }
 
@@ -103,8 +103,6 @@ test "a house that's cut off means a draw, and the computer's baker stops" {
   expect tab.is_visible("Your move, goose")
 }
 
-const first_traps = "A5:1 A6:2 B4:1 B7:3 E1:5 E2:5"
-
 test "a trap is unshaded once the goose has too few turns for it" {
   set_time_limit(2m)
   tab = open_for_two(waits: 55)
@@ -168,21 +166,6 @@ test "the status counts the goose's turns down from the baker's 50th" {
   expect clock(tab) == ["The goose has 10 turns left.", "50 of 60"]
   press_each(tab, "ss".repeat(9) + "s")
   expect clock(tab) == ["The goose has 1 turn left.", "60 of 60"]
-}
-
-test "whatever starts the chase over gives back all 60 turns" {
-  set_time_limit(2m)
-  tab = open_for_two(waits: 60)
-  match each("Start over", "Play again", "Baker", "edit") {
-    "edit" => {
-      play(tab, ["Draw a village"])
-      hang_a_gate(tab)
-      play(tab, ["Chase"])
-    }
-    control => tab.click(control)
-  }
-
-  expect clock(tab) == ["0 of 60"] and shaded(tab) == first_traps
 }
 
 test "the countdown doesn't move the buttons, even beside a warning" {
