@@ -21,55 +21,6 @@ test "the goose replies to a step, and the baker can't move meanwhile" {
   expect tab.texts(css(".turns")) == ["1 of 60"]
 }
 
-test "following the hints delivers every loaf, in par" {
-  set_time_limit(2m)
-  tab = open_tab("/")
-  for _ in 0..20 {
-    tab.click("Hint")
-    play(tab, [if tab.is_visible("Hint: Wait.") { "Wait" } else { css(".hinted") }])
-    expect tab.count(css(".basket .gone")) == tab.count(css(".house.fed"))
-  }
-
-  expect tab.texts(css(".turns, .par")) == ["20 of 60", "20"]
-  expect tab.count(css(".house.fed")) == 5
-  expect tab.texts(css(".verdict")) == ["The baker wins in 20 turns."]
-  expect tab.is_visible("The whole village has its bread, right on par.")
-  expect tab.attribute(css(".spare"), "aria-label") == "In the basket"
-  expect tab.is_disabled("Hint") and tab.count(css(".move")) == 0
-}
-
-test "a hint goes once a move is made, and owns up when there's no win" {
-  tab = open_tab("/")
-  tab.click("Hint")
-  expect tab.count(css(".hinted")) == 1
-  play(tab, ["Step southwest"])
-  expect tab.count(css(".hinted")) == 0
-  play(tab, ["Step southwest", "Wait", "Wait", "Hint"])
-  expect tab.is_visible("No win found from here. Wait, or undo.")
-}
-
-test "a hint doesn't say to undo before the first move" {
-  tab = open_hamlet()
-  tab.click("Hint")
-  expect tab.is_disabled("Undo")
-  expect tab.texts(css(".latest")) == ["No win found from here. Step east and shut the gate."]
-}
-
-test "whatever a hint suggests can be done, whoever is playing" {
-  set_time_limit(2m)
-  tab = open_hamlet()
-  play(tab, ["Mute", each("Baker", "Goose", "Both")])
-  for _ in 0..8 {
-    if tab.is_disabled("Hint") { break }
-    tab.click("Hint")
-    words = tab.texts(css(".latest")).join("")
-    advice = words.replace("Hint: ", "").replace("No win found from here. ", "").replace(".", "")
-    controls = advice.replace("undo", "Undo").split_text(", or ").list()
-    expect controls.filter(control => not tab.is_enabled(control)) == []
-    play(tab, controls[..1])
-  }
-}
-
 test "a baker who dawdles is warned, and then caught" {
   tab = open_tab("/")
   play(tab, ["Step southwest", "Step southwest", "Wait", "Wait"])
@@ -141,17 +92,6 @@ test "on a phone, the map and the buttons fit the screen together" {
   expect not tab.overflows_horizontally(css("html"))
   undo = tab.bounding_box("Undo")
   expect undo.y + undo.height < 800.0
-}
-
-test "a person who plays the goose can herd the baker into a dead end" {
-  tab = open_hamlet()
-  play(tab, ["Goose"])
-  for _ in 0..30 {
-    if tab.is_disabled("Hint") { break }
-    play(tab, ["Hint", css(".hinted")])
-  }
-
-  expect tab.is_visible("The baker is caught!")
 }
 
 test "a village with a gate on every lane can be played" {

@@ -189,6 +189,23 @@ pub fn expect_chase(tab: BrowserTab, game: Game) {
   expect tab.has_text(css(".verdict"), verdict)
 }
 
+// Who is pictured in the status, and on the end card.
+pub fn portraits(tab: BrowserTab) -> List<Text> {
+  [".news", ".ending"].map(
+    place => tab.attribute(css("{place} [data-portrait]"), "data-portrait") else "?"
+  )
+}
+
+pub fn expect_draw(tab: BrowserTab, loaves: Str) {
+  words = "It's a draw, with {loaves} left."
+  expect tab.texts(css(".news h2, .verdict")) == ["The bread has gone cold", words]
+  expect tab.texts(css(".ending p")) == ["The bread has gone cold. {words}"]
+  expect portraits(tab) == ["loaf", "loaf"] and tab.texts(css(".turns")) == ["60 of 60"]
+  expect tab.count(css("[data-trap], .move, .risky, .trapped, .honk")) == 0
+  expect tab.count(css(".verdict.drawn")) == 1
+  expect tab.is_disabled("Wait") and tab.is_disabled("Hint")
+}
+
 // These are all that the mover can do.
 pub fn expect_moves(tab: BrowserTab, labels: [Str]) {
   buttons = ["Wait", "Eat", "Toss"].filter(name => tab.is_visible(name) and tab.is_enabled(name))

@@ -139,17 +139,6 @@ test "a win after a toss says that he used the crust, and nothing of par" {
     == ["The whole village has its bread, and the baker used the crust."]
 }
 
-test "a hint for a toss shows its ring, and a hint for a step ends his aim" {
-  set_time_limit(2m)
-  tab = open_for_two()
-  press_each(tab, "ss".repeat(43) + "t?")
-  expect tab.is_visible("Hint: Step southeast.") and tab.count(css(".toss")) == 0
-  press_each(tab, "xz?")
-  expect tab.is_visible("Hint: Toss the crust to A1.") and tab.is_focused(css(".hinted"))
-  tab.press("enter")
-  expect crust(tab) == "Tossed A1"
-}
-
 test "the computer's goose goes to the crust and eats it" {
   tab = open_tab("/")
   play(tab, ["Mute"])

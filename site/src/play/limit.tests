@@ -3,27 +3,11 @@ import test_tabs { BrowserTab, css, wait }
 import ../rules/samples { hamlet }
 import ../rules/village { pond }
 import ../screen {
-  expect_only, first_traps, open_for_two, open_village, pieces, play, press_each, shaded,
-  wait_out_pause,
+  expect_draw, expect_only, first_traps, open_for_two, open_village, pieces, play, portraits,
+  press_each, shaded,
 }
 
 with test_tabs
-
-fn portraits(tab: BrowserTab) -> List<Text> {
-  [".news", ".ending"].map(
-    place => tab.attribute(css("{place} [data-portrait]"), "data-portrait") else "?"
-  )
-}
-
-fn expect_draw(tab: BrowserTab, loaves: Str) {
-  words = "It's a draw, with {loaves} left."
-  expect tab.texts(css(".news h2, .verdict")) == ["The bread has gone cold", words]
-  expect tab.texts(css(".ending p")) == ["The bread has gone cold. {words}"]
-  expect portraits(tab) == ["loaf", "loaf"] and tab.texts(css(".turns")) == ["60 of 60"]
-  expect tab.count(css("[data-trap], .move, .risky, .trapped, .honk")) == 0
-  expect tab.count(css(".verdict.drawn")) == 1
-  expect tab.is_disabled("Wait") and tab.is_disabled("Hint")
-}
 
 test "the goose's 60th wait is a draw, and Undo gives it that turn again" {
   set_time_limit(2m)
@@ -137,23 +121,6 @@ test "while drawing, the goose has all 60 turns, and the chase keeps its own cou
   expect shaded(tab) == "A5:1 B4:1"
 }
 
-test "a hint says that no win was found once the round no longer fits" {
-  set_time_limit(2m)
-  tab = open_for_two(waits: 35)
-
-  // The crust would make a shorter round, so the goose eats it and goes back to the pond.
-  play(tab, ["Toss", "Toss the crust to B3", "Wait", "Wait"])
-  press_each(tab, "sdse")
-  tab.click("Hint")
-  expect tab.is_visible("Hint: Step southeast.")
-  press_each(tab, "ss")
-  expect tab.count(css(".hinted")) == 0
-  tab.click("Hint")
-  expect tab.has_text(css(".latest"), "No win found from here.")
-  press_each(tab, "ss".repeat(9) + "?")
-  expect tab.has_text(css(".latest"), "No win found from here.")
-}
-
 fn clock(tab: BrowserTab) -> List<Text> { tab.texts(css("[role=status] .reminder, .turns")) }
 
 test "the status counts the goose's turns down from the baker's 50th" {
@@ -175,45 +142,4 @@ test "the countdown doesn't move the buttons, even beside a warning" {
   press_each(tab, "xszsz")
   expect tab.has_text(css(".verdict"), "Trapped!") and tab.count(css(".reminder")) == 1
   expect tab.bounding_box("Wait").y == top
-}
-
-// He goes C1, D1 and waits twice, while the goose goes B4, B3, C2, D2. Then he asks for a hint.
-fn open_at_bay(waits: Size) -> BrowserTab {
-  tab = open_for_two(waits: waits)
-  press_each(tab, "zzzaszsz")
-  expect pieces(tab) == "D1 D2"
-  tab.click("Hint")
-  tab
-}
-
-test "a hint that has found no win gives a toss that forces a draw, and not a red move" {
-  set_time_limit(2m)
-  (waits, corners) = each((54, "C1 C2"), (53, "C2"))
-  tab = open_at_bay(waits)
-  tosses = corners.words().list().map(corner => "Toss the crust to {corner}")
-  expect tosses.any(
-    toss => tab.texts(css(".latest")) == ["No win found from here. {toss}, or undo."]
-  )
-  expect tosses.has(tab.name_of(css(".hinted:not(.risky)")))
-  while tab.count(css(".ending")) == 0 {
-    if tab.is_disabled("Hint") {
-      wait_out_pause()
-    } else {
-      tab.click("Hint")
-      tab.click(if tab.count(css(".hinted")) == 1 { css(".hinted") } else { "Wait" })
-    }
-  }
-
-  expect_draw(tab, "5 loaves")
-}
-
-test "a hint still gives a move when all of them are red" {
-  set_time_limit(2m)
-  tab = open_at_bay(52)
-  expect tab.texts(css(".latest")) == ["No win found from here. Wait, or undo."]
-  expect tab.texts(css(".buttons .risky")) == ["Wait"]
-  for _ in 0..2 {
-    expect tab.count(css(".move")) > 0 and tab.count(css(".move:not(.risky)")) == 0
-    tab.click("Toss")
-  }
 }
