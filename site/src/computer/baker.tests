@@ -1,9 +1,13 @@
+// The computer's baker: first his choices, and then whole chases against him on the page.
 import random { Rng }
+import test_tabs { BrowserTab, css, open_tab }
 import ../play/bout { Bout }
+import ../rules/game { turn_limit }
 import ../rules/postcode
 import ../rules/samples { generated, hamlet, played, scribble, town }
 import ../rules/traps { shading }
 import ../rules/village { Village, bakery, pond }
+import ../screen { crust, open_village, play, wait_out_pause }
 import ./goose
 
 fn choice(game: Game, idle_turns: Size) -> Move {
@@ -211,4 +215,57 @@ fn shut_in_pond(edit place: Village) {
       place.set_street(lane, if ends == 2 { :paved } else { :shut_gate })
     }
   }
+}
+
+// Plays the goose by pressing these keys in turn, and returns the verdict at the end.
+fn verdict_after_pacing(tab: BrowserTab, keys: [Str]) -> List<Text> {
+  play(tab, ["Mute", "Goose"])
+  for turn in 0..turn_limit {
+    if tab.count(css(".ending")) > 0 { break }
+    tab.press(keys[turn % keys.size])
+    wait_out_pause()
+  }
+
+  tab.texts(css(".verdict"))
+}
+
+test "the computer's baker doesn't wait for the goose to open a gate" with test_tabs {
+  set_time_limit(2m)
+  tab = open_tab("/?village=HGNOTAfxBBBBRFEEEAQBAAAAAAAAAAAQ")
+  expect verdict_after_pacing(tab, ["a", "d"]) == ["The baker wins in 15 turns."]
+}
+
+test "nor for a goose that paces beside the short way to go off, if there's a long one"
+    with test_tabs {
+  set_time_limit(2m)
+  var place = Village.on_grass([4, 5, 11, 12, 18, 0, 9]) else panic("the sites are distinct")
+  samples.pave(edit place, [
+    16, 9, 3, 2, 1, 0, 6, 13, 19, 26, 27, 28, 29, 30, 31, 25, 18, 12, 5, 4, 3,
+  ])
+  samples.pave(edit place, [5, 11])
+  expect verdict_after_pacing(open_village(place), ["x", "w"])
+    .join("")
+    .starts_with("The baker wins")
+}
+
+test "the computer's baker lures a waiting goose from the pond, and delivers every loaf"
+    with test_tabs {
+  set_time_limit(2m)
+  tab = open_tab("/?village=fdFADUPFVQVQFJRQBJVEFRQmZElURRQE")
+  play(tab, ["Mute", "Goose"])
+  ways =
+    ["northwest", "northeast", "west", "east", "southwest", "southeast"].map(way => "Step {way}")
+  while tab.count(css(".ending")) == 0 {
+    if tab.is_visible("The goose follows the crust…") or tab.is_visible("The baker hurries on…") {
+      wait_out_pause()
+      continue
+    }
+
+    control = (["Wait"].map(name => "{name}") + ways).first_where(
+      name => tab.is_visible(name) and tab.is_enabled(name)
+    )
+    play(tab, [control else panic("there's always a move")])
+  }
+
+  expect tab.count(css(".fed")) == 5 and crust(tab) == "Eaten"
 }

@@ -1,9 +1,8 @@
 // The rules are proved of a `Game`. These check that the page shows that game, and that its
 // controls make the moves that they name.
 import random
-import test_tabs { BrowserTab, css, open_tab }
-import ../rules/game { turn_limit }
-import ../rules/samples { pave, scribble }
+import test_tabs { BrowserTab }
+import ../rules/samples { scribble }
 import ../screen {
   control_for, expect_chase, expect_rings, heading, needs_no_press, open_village, wait_out_pause,
 }
@@ -72,32 +71,4 @@ test "so it does when the crust is tossed and eaten" {
   set_time_limit(8m)
   made = [u32(0), 1, 2, 3].flat_map(seed => random_bout(seed, 24, may_toss: true))
   expect made.any(move => move is :toss(_)) and made.has(:eat)
-}
-
-// Plays the goose by pressing these keys in turn, and returns the verdict at the end.
-fn verdict_after_pacing(tab: BrowserTab, keys: [Str]) -> List<Text> {
-  screen.play(tab, ["Mute", "Goose"])
-  for turn in 0..turn_limit {
-    if tab.count(css(".ending")) > 0 { break }
-    tab.press(keys[turn % keys.size])
-    wait_out_pause()
-  }
-
-  tab.texts(css(".verdict"))
-}
-
-test "the computer's baker doesn't wait for the goose to open a gate" {
-  set_time_limit(2m)
-  tab = open_tab("/?village=HGNOTAfxBBBBRFEEEAQBAAAAAAAAAAAQ")
-  expect verdict_after_pacing(tab, ["a", "d"]) == ["The baker wins in 15 turns."]
-}
-
-test "nor for a goose that paces beside the short way to go off, if there's a long one" {
-  set_time_limit(2m)
-  var place = Village.on_grass([4, 5, 11, 12, 18, 0, 9]) else panic("the sites are distinct")
-  pave(edit place, [16, 9, 3, 2, 1, 0, 6, 13, 19, 26, 27, 28, 29, 30, 31, 25, 18, 12, 5, 4, 3])
-  pave(edit place, [5, 11])
-  expect verdict_after_pacing(open_village(place), ["x", "w"])
-    .join("")
-    .starts_with("The baker wins")
 }

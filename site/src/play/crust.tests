@@ -200,24 +200,3 @@ test "the lure doesn't move the buttons, even beside a warning and the countdown
   expect tab.texts(css(".reminder")) == ["The goose is lured, with 7 turns left."]
   expect tab.bounding_box("Wait").y == top
 }
-
-test "the computer's baker lures a waiting goose from the pond, and delivers every loaf" {
-  set_time_limit(2m)
-  tab = open_tab("/?village=fdFADUPFVQVQFJRQBJVEFRQmZElURRQE")
-  play(tab, ["Mute", "Goose"])
-  ways =
-    ["northwest", "northeast", "west", "east", "southwest", "southeast"].map(way => "Step {way}")
-  while tab.count(css(".ending")) == 0 {
-    if tab.is_visible("The goose follows the crust…") or tab.is_visible("The baker hurries on…") {
-      wait_out_pause()
-      continue
-    }
-
-    control = (["Wait"].map(name => "{name}") + ways).first_where(
-      name => tab.is_visible(name) and tab.is_enabled(name)
-    )
-    play(tab, [control else panic("there's always a move")])
-  }
-
-  expect tab.count(css(".fed")) == 5 and crust(tab) == "Eaten"
-}
