@@ -1,7 +1,7 @@
 // The focus stays where the person put it, even on a button that can't be pressed just now.
 import test_tabs { BrowserTab, css, wait }
 import ./rules/samples { town }
-import ./screen { open_village, play, wait_out_pause }
+import ./screen { open_hamlet, open_village, play, wait_out_pause }
 
 with test_tabs
 
@@ -59,4 +59,22 @@ test "pressing Enter again too soon, or holding it, takes no second turn" {
   }
 
   expect tab.is_visible("Your move, baker") and tab.texts(css(".turns")) == ["1 of 60"]
+}
+
+test "Wait still has the focus when the computer has replied" {
+  tab = open_village(town())
+  tab.press_in("Wait", "enter")
+  wait_out_pause()
+  expect tab.is_visible("The goose went southwest.") and tab.is_focused("Wait")
+  tab.press("enter")
+  expect tab.texts(css(".turns")) == ["2 of 60"]
+}
+
+test "holding Enter on Wait doesn't take the goose's turn too" {
+  tab = open_hamlet()
+  tab.click("Both")
+  tab.focus("Wait")
+  tab.key_down("enter")
+  tab.key_repeat("enter")
+  expect tab.is_visible("Your move, goose")
 }

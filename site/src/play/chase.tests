@@ -1,10 +1,11 @@
 // The rules are proved of a `Game`. These check that the page shows that game, and that its
 // controls make the moves that they name.
 import random
-import test_tabs { BrowserTab }
+import test_tabs { BrowserTab, css, open_tab }
 import ../rules/samples { scribble }
 import ../screen {
-  control_for, expect_chase, expect_rings, heading, needs_no_press, open_village, wait_out_pause,
+  control_for, expect_chase, expect_rings, heading, needs_no_press, open_hamlet, open_village,
+  pieces, wait_out_pause,
 }
 
 with test_tabs
@@ -71,4 +72,30 @@ test "so it does when the crust is tossed and eaten" {
   set_time_limit(8m)
   made = [u32(0), 1, 2, 3].flat_map(seed => random_bout(seed, 24, may_toss: true))
   expect made.any(move => move is :toss(_)) and made.has(:eat)
+}
+
+test "the goose replies to a step, and the baker can't move meanwhile" {
+  tab = open_tab("/")
+  tab.click("Step southeast")
+  expect pieces(tab) == "C2 A4" and tab.is_visible("The goose is coming…")
+  expect tab.count(css(".move")) == 0 and tab.is_disabled("Wait")
+  wait_out_pause()
+  expect pieces(tab) == "C2 B4" and tab.is_visible("The goose went southwest.")
+  expect tab.texts(css(".turns")) == ["1 of 60"]
+}
+
+test "a gate that's shut bars the way back, until the goose honks" {
+  tab = open_tab("/")
+  screen.play(tab, ["Both", "Step southwest and shut the gate", "Wait"])
+  expect tab.count(css("[data-gate=B2-C1] .shut")) == 1 and not tab.is_visible("Step northeast")
+  screen.play(tab, ["Wait", "Honk open the gate at B2-C1"])
+  expect tab.count(css(".board .shut")) == 0 and tab.is_visible("Step northeast")
+  expect pieces(tab) == "C1 A4" and tab.count(css(".honk")) == 1
+}
+
+test "the house that he calls at is the one that's fed, and it takes only one loaf" {
+  tab = open_hamlet()
+  screen.play(tab, ["Both", "Step northeast", "Wait", "Step southwest", "Wait", "Step northeast"])
+  expect tab.count(css(".fed")) == 1 and tab.count(css("[data-site=B3] .fed")) == 1
+  expect tab.attribute(css(".basket"), "aria-label") == "4 loaves left"
 }

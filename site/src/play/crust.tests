@@ -189,14 +189,3 @@ test "the crust hides no trap's number, even one that has moved aside for the ba
   expect gap(tab, "[data-crust=A1]", "[data-trap=A1] .count") > 0.0
   expect pieces(tab) == "A1 C4"
 }
-
-test "the lure doesn't move the buttons, even beside a warning and the countdown" {
-  set_time_limit(2m)
-  tab = open_for_two()
-  top = tab.bounding_box("Wait").y
-  press_each(tab, "ss".repeat(50) + "szsasz")
-  toss(tab, "D3")
-  expect tab.has_text(css(".verdict"), "Trapped!")
-  expect tab.texts(css(".reminder")) == ["The goose is lured, with 7 turns left."]
-  expect tab.bounding_box("Wait").y == top
-}

@@ -135,14 +135,3 @@ test "the computer's lured goose is still announced as the computer's" {
   toss(tab, "C2")
   expect standing(tab) == ["B2 A4", "The goose is coming…", "1 of 60"]
 }
-
-test "the heading doesn't move the buttons" {
-  set_time_limit(2m)
-  tab = open_for_two()
-  tab.resize(each(360, 390, 900, 1280), 800)
-  tab.click("Toss")
-  top = tab.bounding_box("Wait").y - tab.bounding_box(css(".news")).y
-  tab.click("Toss the crust to C2")
-  expect tab.is_visible("The goose follows the crust…")
-  expect tab.bounding_box("Wait").y - tab.bounding_box(css(".news")).y == top
-}

@@ -1,6 +1,6 @@
 import test_tabs { css, wait }
-import ../rules/samples { hamlet, lane, played, town }
-import ../screen { expect_map, open_hamlet, open_village, pieces, play, wait_out_pause }
+import ../rules/samples { hamlet, lane, played }
+import ../screen { expect_map, open_hamlet, open_village, pieces, play }
 
 with test_tabs
 
@@ -90,22 +90,4 @@ test "holding Undo's keys goes on taking moves back" {
   expect pieces(tab) == "C1 C5"
   tab.key_repeat("z")
   expect pieces(tab) == "C2 C5"
-}
-
-test "Wait still has the focus when the computer has replied" {
-  tab = open_village(town())
-  tab.press_in("Wait", "enter")
-  wait_out_pause()
-  expect tab.is_visible("The goose went southwest.") and tab.is_focused("Wait")
-  tab.press("enter")
-  expect tab.texts(css(".turns")) == ["2 of 60"]
-}
-
-test "holding Enter on Wait doesn't take the goose's turn too" {
-  tab = open_hamlet()
-  tab.click("Both")
-  tab.focus("Wait")
-  tab.key_down("enter")
-  tab.key_repeat("enter")
-  expect tab.is_visible("Your move, goose")
 }

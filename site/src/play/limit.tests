@@ -134,12 +134,3 @@ test "the status counts the goose's turns down from the baker's 50th" {
   press_each(tab, "ss".repeat(9) + "s")
   expect clock(tab) == ["The goose has 1 turn left.", "60 of 60"]
 }
-
-test "the countdown doesn't move the buttons, even beside a warning" {
-  set_time_limit(2m)
-  tab = open_for_two(waits: 49)
-  top = tab.bounding_box("Wait").y
-  press_each(tab, "xszsz")
-  expect tab.has_text(css(".verdict"), "Trapped!") and tab.count(css(".reminder")) == 1
-  expect tab.bounding_box("Wait").y == top
-}

@@ -1,4 +1,4 @@
-// A phone that's held sideways, where a swipe on the map would draw.
+// The layout on a phone. If it's held sideways, a swipe on the map would draw.
 import test_tabs { BrowserTab, css, open_blank_tab, open_tab }
 import ./screen { brush_point }
 
@@ -85,4 +85,13 @@ test "an upright phone and a desktop keep the map under the heading, even in a s
     (map, heading) = (tab.bounding_box(css(".board")), tab.bounding_box(css("h1")))
     expect map.width == F64(map_width) and map.y > heading.y + heading.height
   }
+}
+
+test "on a phone, the map and the buttons fit the screen together" {
+  tab = open_tab("/")
+  tab.resize(390, 800)
+  tab.click(each("Chase", "Draw a village"))
+  expect not tab.overflows_horizontally(css("html"))
+  undo = tab.bounding_box("Undo")
+  expect undo.y + undo.height < 800.0
 }
