@@ -7,7 +7,7 @@ import ../rules/postcode
 import ../rules/samples { generated, hamlet, played, scribble, town }
 import ../rules/traps { shading }
 import ../rules/village { Village, bakery, pond }
-import ../screen { crust, open_village, play, wait_out_pause }
+import ../screen { crust, open_village, pieces, play, wait_out_pause }
 import ./goose
 
 fn choice(game: Game, idle_turns: Size) -> Move {
@@ -217,22 +217,42 @@ fn shut_in_pond(edit place: Village) {
   }
 }
 
-// Plays the goose by pressing these keys in turn, and returns the verdict at the end.
-fn verdict_after_pacing(tab: BrowserTab, keys: [Str]) -> List<Text> {
+// Plays the goose to the end by pressing these keys in turn, and returns where the baker went.
+fn play_as_goose(tab: BrowserTab, keys: [Str]) -> Text {
   play(tab, ["Mute", "Goose"])
-  for turn in 0..turn_limit {
+  var corners = List<Text>()
+  for turn in 0..=turn_limit {
+    corners.push(pieces(tab).cut(' ').0)
     if tab.count(css(".ending")) > 0 { break }
     tab.press(keys[turn % keys.size])
     wait_out_pause()
   }
 
-  tab.texts(css(".verdict"))
+  corners.join(" ")
+}
+
+test "in the first village, he beats a goose that waits in 19 turns" with test_tabs {
+  set_time_limit(2m)
+  tab = open_tab("/")
+  expect play_as_goose(tab, ["s"]) == "C2 D3 C2 D2 E2 E1 D2 C2 D3 E3 D4 E4 D5 E5 E6 D6 C5 B6 B7"
+  expect tab.texts(css(".verdict")) == ["The baker wins in 19 turns."]
+  expect tab.texts(css(".ending p")) == ["The whole village has its bread."]
+  expect tab.count(css(".par")) == 0
+}
+
+test "in the first village, he beats a goose that paces in 22 turns" with test_tabs {
+  set_time_limit(2m)
+  tab = open_tab("/")
+  expect play_as_goose(tab, ["z", "e"])
+    == "C2 D3 C2 C1 D2 C1 D2 E2 E1 D2 C2 D3 E3 D4 E4 D5 E5 E6 D6 C5 B6 B7"
+  expect tab.texts(css(".verdict")) == ["The baker wins in 22 turns."]
 }
 
 test "the computer's baker doesn't wait for the goose to open a gate" with test_tabs {
   set_time_limit(2m)
   tab = open_tab("/?village=HGNOTAfxBBBBRFEEEAQBAAAAAAAAAAAQ")
-  expect verdict_after_pacing(tab, ["a", "d"]) == ["The baker wins in 15 turns."]
+  _ = play_as_goose(tab, ["a", "d"])
+  expect tab.texts(css(".verdict")) == ["The baker wins in 15 turns."]
 }
 
 test "nor for a goose that paces beside the short way to go off, if there's a long one"
@@ -243,9 +263,9 @@ test "nor for a goose that paces beside the short way to go off, if there's a lo
     16, 9, 3, 2, 1, 0, 6, 13, 19, 26, 27, 28, 29, 30, 31, 25, 18, 12, 5, 4, 3,
   ])
   samples.pave(edit place, [5, 11])
-  expect verdict_after_pacing(open_village(place), ["x", "w"])
-    .join("")
-    .starts_with("The baker wins")
+  tab = open_village(place)
+  _ = play_as_goose(tab, ["x", "w"])
+  expect tab.texts(css(".verdict")).join("").starts_with("The baker wins")
 }
 
 test "the computer's baker lures a waiting goose from the pond, and delivers every loaf"

@@ -1,6 +1,6 @@
 import test_tabs { css, open_tab, wait }
 import ../rules/game { Game }
-import ../rules/samples { hamlet, lane, played }
+import ../rules/samples { hamlet, played, town }
 import ../screen {
   brush_point, expect_map, open_easel, open_hamlet, pieces, play, point_at, shaded,
 }
@@ -59,6 +59,27 @@ test "moving the pond moves the goose, and a move that's left half done is dropp
   expect pieces(tab) == "C2 C4"
   play(tab, ["Pick up the bakery", "Chase", "Draw a village"])
   expect not tab.is_visible("Put it at C4") and pieces(tab) == "C2 C4"
+}
+
+test "the pond changes places with the bakery, in one step to undo" {
+  tab = open_easel(town())
+  play(tab, ["Move", "Pick up the pond"])
+  expect tab.is_visible("Now press a corner for the pond.")
+  tab.click("Put it at B2")
+  expect pieces(tab) == "A4 B2" and shaded(tab) == "A1:1 B1:1 C1:1 C2:1 D1:2 D2:3 E1:3 E2:3"
+  tab.click("Undo")
+  expect_map(tab, Game(town()))
+  expect tab.is_disabled("Undo")
+}
+
+test "the warning tells a house that's cut off from one that's behind shut gates" {
+  tab = open_easel(town())
+  play(tab, ["Erase", "Street B6-B7", "Gate"])
+  play(tab, ["Street D2-E1", "Open gate D2-E1", "Open gate D2-E2"])
+  expect tab.texts(css(".warning")) == [
+    "Cut off from the bakery: red house. Behind a gate that only the goose can open: yellow house.",
+  ]
+  expect shaded(tab) == "A5:1 A6:2 B4:1"
 }
 
 test "the drawing shows the village, and not the gates, loaves or traps of a chase in it" {

@@ -144,6 +144,23 @@ test "a hint goes once a move is made, and owns up when there's no win" with tes
   expect tab.is_visible("No win found from here. Wait, or undo.")
 }
 
+test "a hint outlasts a change of sides and an undo, but not starting over" with test_tabs {
+  set_time_limit(2m)
+  tab = open_tab("/")
+  for (control, words, rings) in [
+    ("Hint", "Hint: Step southeast.", 1),
+    ("Both", "Hint: Step southeast.", 1),
+    ("Wait", "The baker waited.", 0),
+    ("Undo", "Hint: Step southeast.", 1),
+    ("Wait", "The baker waited.", 0),
+    ("Start over", "Five houses want bread. Press a ring to step there.", 0),
+  ] {
+    tab.click(control)
+    expect tab.texts(css(".latest")) == [words] and tab.count(css(".hinted")) == rings
+    expect tab.count(css(".hinted[aria-label='Step southeast']")) == rings
+  }
+}
+
 test "a hint doesn't say to undo before the first move" with test_tabs {
   tab = open_hamlet()
   tab.click("Hint")

@@ -2,7 +2,7 @@ import test_tabs { css, open_tab, wait }
 import ../rules/game { Game }
 import ../rules/grid { Corner }
 import ../rules/samples { hamlet, town }
-import ../screen { expect_map, open_hamlet, pieces, play, point_at, shaded }
+import ../screen { expect_map, open_hamlet, pieces, play, point_at, shaded, standing }
 
 with test_tabs
 
@@ -17,6 +17,27 @@ test "a new village starts a new game, and is still there after a reload" {
   expect second != first and tab.texts(css(".turns")) == ["0 of 60"]
   tab.reload()
   expect shaded(tab) == second
+}
+
+test "the end card leads to a new village, which isn't a drawing and can be undone" {
+  set_time_limit(2m)
+  tab = open_tab("/")
+  expect tab.is_visible("Long Bramblethorpe")
+  play(tab, ["Step southwest", "Step southwest", "Wait", "Wait", "Wait"])
+  expect pieces(tab) == "D1 D1"
+  (card, map) = (tab.bounding_box(css(".ending")), tab.bounding_box(css(".board")))
+  expect map.y <= card.y and card.y + card.height <= map.y + map.height / 2.0
+
+  play(tab, ["Next village"])
+  next = postcode.decode(tab.address().cut('=').1 else "") else panic("the address names a village")
+  expect next != town() and tab.count(css(".ending")) == 0
+  expect_map(tab, Game(next))
+  expect standing(tab)[1..] == ["Your move, baker", "0 of 60"]
+  expect tab.stored(:local, "drawing") is none
+
+  play(tab, ["Draw a village", "Undo"])
+  expect_map(tab, Game(town()))
+  expect tab.is_visible("Long Bramblethorpe")
 }
 
 test "a copied link opens the village as it was before the chase" {
