@@ -41,7 +41,9 @@ pub fn Atlas.outlook(edit self, game: Game) -> Outlook {
 fn Chart.new(village: Village) -> Chart {
   Chart {
     solution: solve(village),
-    goose_distances: grid.all_corners.map(from => distances(village, from, honk_cost)),
+    goose_distances: grid.all_corners.map(
+      from => distances(village, from, shut_gates: :extra_cost(honk_cost))
+    ),
   }
 }
 

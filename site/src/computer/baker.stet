@@ -86,7 +86,7 @@ fn fright(outlook: Outlook, idle_turns: Size) -> Int {
 
 // The doors that he can't reach unless the goose chooses to open a gate.
 fn doors_cut_off(game: Game) -> Int {
-  costs = distances(game.village, game.baker, unreachable)
+  costs = distances(game.village, game.baker, shut_gates: :impassable)
   hungry_doors(game).count(door => costs[door] == unreachable)
 }
 
@@ -94,12 +94,23 @@ fn doors_cut_off(game: Game) -> Int {
 // only minded where the goose is now, he'd turn back each time that it paced.
 fn clear_way_to_next_door(game: Game, haunts: [Corner]) -> Int {
   guarded = within_a_step(game, haunts + [game.goose])
-  next_door(game, distances(game.village, game.baker, unreachable, avoiding: guarded))
+  next_door(
+    game,
+    distances(game.village, game.baker, shut_gates: :impassable, corners: :forbidden(guarded)),
+  )
 }
 
 fn way_to_next_door(game: Game) -> Int {
   guarded = within_a_step(game, [game.goose])
-  next_door(game, distances(game.village, game.baker, gate_cost, avoiding: guarded, detour: detour))
+  next_door(
+    game,
+    distances(
+      game.village,
+      game.baker,
+      shut_gates: :extra_cost(gate_cost),
+      corners: :discouraged(guarded, extra_cost: detour),
+    ),
+  )
 }
 
 fn within_a_step(game: Game, corners: [Corner]) -> List<Corner> {

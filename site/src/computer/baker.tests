@@ -47,7 +47,7 @@ fn move_baker(edit bout: Bout, edit atlas: Atlas) {
 fn sitters_move(game: Game, post: Corner, edit rng: Rng) -> Move {
   moves = game.moves()
   if moves.has(:step(game.baker)) { return :step(game.baker) }
-  costs = distances(game.village, post, unreachable)
+  costs = distances(game.village, post, shut_gates: :impassable)
   ways =
     moves.filter(move => game.is_lured() or (move is :step(to) and costs[to] < costs[game.goose]))
   rng.choice(ways) else :wait
@@ -140,7 +140,8 @@ fn maze(seed: u32) -> Village {
   var rng = random.new(seed), place = scribble(seed)
   for lane in grid.all_lanes { place.set_street(lane, :grass) }
   for lane in rng.sample(grid.all_lanes, grid.all_lanes.size) {
-    if distances(place, lane.low, unreachable)[lane.high] == unreachable or rng.below(12) == 0 {
+    if distances(place, lane.low, shut_gates: :impassable)[lane.high] == unreachable
+        or rng.below(12) == 0 {
       place.set_street(lane, :paved)
     } else if rng.below(3) == 0 {
       place.set_street(lane, :shut_gate)
@@ -153,7 +154,7 @@ fn maze(seed: u32) -> Village {
 // The streets to the nearest waiting house, by an open way that's never a step from these corners.
 fn clear_way(game: Game, geese: [Corner]) -> Int {
   near = grid.all_corners.filter(at => geese.any(other => game.village.is_within_a_step(other, at)))
-  costs = distances(game.village, game.baker, unreachable, avoiding: near)
+  costs = distances(game.village, game.baker, shut_gates: :impassable, corners: :forbidden(near))
   hungry_doors(game).map(door => costs[door]).min() else 0
 }
 
@@ -174,7 +175,7 @@ fn expect_him_to_press_on(place: Village, dawdles: Bool) -> Int {
 
     // If the goose can get at him, it takes him five turns to learn where it paces, and until his
     // bread is cold he may shy from a trap.
-    is_bold = distances(before.village, home, unreachable)[before.baker] == unreachable
+    is_bold = distances(before.village, home, shut_gates: :impassable)[before.baker] == unreachable
       or idle_turns >= 10
       or (idle_turns >= 5 and not is_beside_trap(before, foresight(idle_turns)))
     way = clear_way(before, [home, away])

@@ -48,7 +48,7 @@ fn sketch(edit rng: Rng) -> Village {
 
 fn join_corners(edit village: Village, edit rng: Rng) {
   for lane in rng.sample(grid.all_lanes, grid.all_lanes.size) {
-    if distances(village, lane.low, 0)[lane.high] == unreachable {
+    if distances(village, lane.low, shut_gates: :ignored)[lane.high] == unreachable {
       village.set_street(lane, :paved)
     }
   }

@@ -32,7 +32,7 @@ pub fn winning_moves(game: Game) -> List<Move>? {
 pub fn search(game: Game, edit atlas: Atlas, may_toss: Bool) -> List<Move>? {
   require game.turn == :baker
 
-  walks = grid.all_corners.map(from => distances(game.village, from, 0))
+  walks = grid.all_corners.map(from => distances(game.village, from, shut_gates: :ignored))
   chart_limit = most_charts + if may_toss { extra_charts } else { 0 }
   var seen = Set<Position>()
   var lines: List<Line> = [Line { game, moves: [] }]

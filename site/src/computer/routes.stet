@@ -4,17 +4,21 @@ import ../rules/game { Game }
 import ../rules/grid { Corner, corner_count }
 import ../rules/village { Village, house_count }
 
-// This is longer than any real route.
+// This stands for the cost of a corner that no route leads to, and is more than any real cost.
 pub const unreachable = 10_000
 
-// The cost of getting from one corner to each. A step costs one, `gate_cost` more if it's
-// through a shut gate, and `detour` more if it's onto a corner in `avoiding`.
+// What a route makes of a shut gate.
+pub type ShutGates = ignored | extra_cost(Size) | impassable
+
+// What a route makes of stepping onto certain corners. It may start on one.
+pub type Corners = all_alike | forbidden(List<Corner>) | discouraged(List<Corner>, extra_cost: Size)
+
+// The least cost of getting from one corner to each. A plain step costs one.
 pub fn distances(
   village: Village,
   from: Corner,
-  gate_cost: Size,
-  avoiding: [Corner] = [],
-  detour: Size = unreachable,
+  shut_gates: ShutGates,
+  corners: Corners = :all_alike,
 ) -> List<Int> {
   var costs = List.filled(corner_count, unreachable), pending = Deque<Corner>()
   costs[from] = 0
@@ -24,8 +28,20 @@ pub fn distances(
       street = village.street_between(corner, next)
       if street == :grass { continue }
       var cost = costs[corner] + 1
-      if street == :shut_gate { cost += gate_cost }
-      if avoiding.has(next) { cost += detour }
+      if street == :shut_gate {
+        match shut_gates {
+          :ignored => {}
+          :extra_cost(extra) => cost += extra
+          :impassable => continue
+        }
+      }
+
+      match corners {
+        :all_alike => {}
+        :forbidden(listed) => if listed.has(next) { continue }
+        :discouraged(listed, extra) => if listed.has(next) { cost += extra }
+      }
+
       if cost < costs[next] {
         costs[next] = cost
         pending.push_back(next)

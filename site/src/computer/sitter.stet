@@ -69,7 +69,12 @@ fn search(game: Game, survey: Survey, post: Corner, guess: Guess) -> Move? {
 
 // He saves the crust until he has called at every door that the goose doesn't keep him from.
 fn fed_without_help(game: Game, survey: Survey) -> Fed {
-  costs = distances(game.village, game.baker, unreachable, avoiding: survey.exits[game.goose].list)
+  costs = distances(
+    game.village,
+    game.baker,
+    shut_gates: :impassable,
+    corners: :forbidden(survey.exits[game.goose].list),
+  )
   var fed = game.fed
   for door in hungry_doors(game) {
     if costs[door] < unreachable { fed = survey.visits[fed][door] }

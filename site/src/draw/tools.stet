@@ -61,8 +61,8 @@ pub fn lanes_brushed(from: Point, to: Point) -> List<Lane> {
 
 // Says so if something has no street to the bakery, or the baker needs a honk to get to a house.
 pub fn warning(village: Village) -> Text? {
-  by_street = distances(village, village.sites[bakery], 0)
-  on_foot = distances(village, village.sites[bakery], unreachable)
+  by_street = distances(village, village.sites[bakery], shut_gates: :ignored)
+  on_foot = distances(village, village.sites[bakery], shut_gates: :impassable)
   var cut_off = List<Text>(), shut_off = List<Text>()
   for landmark in 0..landmark_count {
     site = village.sites[landmark]

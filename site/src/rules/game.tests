@@ -151,7 +151,7 @@ test "a lured goose has just the moves that a separate measure of the streets gi
 ) {
   game = wandered(seed, turns)
   :on_ground(crust) = game.crust else return
-  steps = distances(game.village, crust, unreachable)
+  steps = distances(game.village, crust, shut_gates: :impassable)
   expect game.is_lured() == (steps[game.goose] < unreachable)
   if game.turn == :baker or not game.is_lured() { return }
   ways = grid.neighbors[game.goose].filter(to => {

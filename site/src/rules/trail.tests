@@ -14,7 +14,7 @@ test "a way can pass every corner" { expect Trail(ribbon(), 31).steps_from(0) ==
 test "the steps agree with the computer's own measure of the streets" (seed: u32, goal: Corner) {
   village = scribble(seed)
   trail = Trail(village, goal)
-  for from, steps in distances(village, goal, unreachable) {
+  for from, steps in distances(village, goal, shut_gates: :impassable) {
     expect (trail.steps_from(from) else unreachable) == steps
   }
 }
