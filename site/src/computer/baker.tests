@@ -12,7 +12,7 @@ import ./goose
 
 fn choice(game: Game, idle_turns: Size) -> Move {
   var atlas = Atlas()
-  choose(game, idle_turns, edit atlas)
+  choose(game, Observations { ..observations.fresh_eyes, idle_turns }, edit atlas)
 }
 
 expect [foresight(0), foresight(2), foresight(10), foresight(500)] == [6, 5, 1, 1]
@@ -39,8 +39,7 @@ test "he doesn't shut himself off from a house just to hold the goose up" {
 }
 
 fn move_baker(edit bout: Bout, edit atlas: Atlas) {
-  (post, haunts) = (bout.goose_post(), bout.goose_haunts())
-  expect bout.play(choose(bout.game, bout.idle_turns(), edit atlas, post: post, haunts: haunts))
+  expect bout.play(choose(bout.game, Observations(bout), edit atlas))
 }
 
 // It catches him if it can, and otherwise heads for its post whenever it's free, and waits there.
@@ -170,7 +169,7 @@ fn expect_him_to_press_on(place: Village, dawdles: Bool) -> Int {
   home = bout.game.goose
   away = grid.neighbors[home].first_where(to => place.is_within_a_step(home, to)) else home
   while not bout.game.is_over() and bout.game.crust == :in_basket {
-    (before, idle_turns) = (copy bout.game, bout.idle_turns())
+    (before, idle_turns) = (copy bout.game, Observations(bout).idle_turns)
     move_baker(edit bout, edit atlas)
 
     // If the goose can get at him, it takes him five turns to learn where it paces, and until his

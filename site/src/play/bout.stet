@@ -1,7 +1,5 @@
 // A game together with who is playing it and how it has gone so far.
 import ../rules/game { Game, Move, Role }
-import ../rules/grid { Corner }
-import ../rules/trail { Trail }
 import ../rules/village { Village }
 
 // The roles that people are playing. The computer takes any other.
@@ -136,32 +134,6 @@ pub fn Bout.undo(edit self) {
 
 fn Bout.last_turn_by_person(self) -> Int? {
   @turns.find_last_where(turn => chooses(@side, turn.before))
-}
-
-// The turns that the baker has had since his last delivery.
-pub fn Bout.idle_turns(self) -> Size {
-  @turns.count(turn => turn.before.turn == :baker and turn.before.loaves == @game.loaves)
-}
-
-// The corners where the goose has started more than one turn since the last delivery.
-pub fn Bout.goose_haunts(self) -> List<Corner> {
-  lately = @turns.filter(turn => turn.before.turn == :goose and turn.before.loaves == @game.loaves)
-  grid.all_corners.filter(corner => lately.count(turn => turn.before.goose == corner) > 1)
-}
-
-// The corner where the goose last waited, unless it has since chosen a step that doesn't lead back.
-pub fn Bout.goose_post(self) -> Corner? {
-  var post: Corner? = none
-  for turn in @turns {
-    game = turn.before
-    if game.turn == :baker or game.is_lured() { continue }
-    if turn.move == :wait { post = game.goose }
-    if turn.move is :step(to) and post is some(corner) {
-      if not Trail(game.village, corner).leads(game.goose, to) { post = none }
-    }
-  }
-
-  post
 }
 
 pub fn Turn.is_delivery(self) -> Bool { @before.after(@move).loaves < @before.loaves }

@@ -29,12 +29,6 @@ test "the computer's opening move can't be undone" {
   expect undone(:goose, [:step(8)]).game.baker == 8
 }
 
-test "idle turns count from the last delivery" {
-  expect bout_after(:both, [:wait, :wait, :wait, :wait]).idle_turns() == 2
-  expect bout_after(:both, [:wait, :wait, :step(8), :wait]).idle_turns() == 0
-  expect bout_after(:both, [:step(8), :wait, :step(14), :wait, :step(8)]).idle_turns() == 2
-}
-
 test "undo gives back a meal, and a toss" {
   moves: List<Move> = [:toss(16), :step(16), :wait, :eat]
   expect bout_after(:both, moves).game.crust == :eaten
@@ -62,21 +56,4 @@ test "undo opens the gate again, and puts the loaf back in the basket" {
   expect undone(:both, moves).game.loaves == 5
   expect undone(:both, moves).game.village.lanes_with(:shut_gate) == [lane(14, 15)]
   expect undone(:baker, moves[..2]).game == Game(hamlet())
-}
-
-test "the goose's post is where it last waited, until it chooses to go somewhere else" {
-  lured: List<Move> = [:wait, :wait, :toss(16), :step(16), :wait, :eat, :wait]
-  expect bout_after(:both, [:wait, :step(16)]).goose_post() is none
-  expect bout_after(:both, lured).goose_post() == 17
-  expect bout_after(:both, lured + [Move.step(17)]).goose_post() == 17
-  expect bout_after(:both, lured + [Move.wait]).goose_post() == 16
-  expect bout_after(:both, lured + [Move.step(15)]).goose_post() is none
-}
-
-test "the goose's haunts are the corners that it has kept to since the last delivery" {
-  pacing: List<Move> = [:wait, :step(16), :wait, :step(17)]
-  expect bout_after(:both, pacing).goose_haunts() == []
-  expect bout_after(:both, pacing + pacing[..2]).goose_haunts() == [17]
-  expect bout_after(:both, pacing + pacing).goose_haunts() == [16, 17]
-  expect bout_after(:both, pacing + pacing + [Move.step(8), :wait]).goose_haunts() == []
 }

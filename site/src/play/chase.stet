@@ -3,6 +3,7 @@ import router
 import ../computer/atlas { Atlas }
 import ../computer/baker
 import ../computer/goose
+import ../computer/observations { Observations }
 import ../computer/planner
 import ../rules/game { Game, Move }
 import ./sounds
@@ -106,13 +107,7 @@ pub fn make_due_move() {
 fn computer_choice() -> Move {
   var atlas = Atlas()
   match @bout.game.turn {
-    :baker => baker.choose(
-      @bout.game,
-      @bout.idle_turns(),
-      edit atlas,
-      post: @bout.goose_post(),
-      haunts: @bout.goose_haunts(),
-    )
+    :baker => baker.choose(@bout.game, Observations(@bout), edit atlas)
     :goose => goose.choose(@bout.game, edit atlas)
   }
 }

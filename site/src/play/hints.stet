@@ -2,6 +2,7 @@
 import ../computer/atlas { Atlas }
 import ../computer/baker
 import ../computer/goose
+import ../computer/observations { fresh_eyes }
 import ../computer/planner
 import ../rules/game { Game, Move, Position }
 import ../rules/traps { leaves_baker_trapped }
@@ -35,7 +36,8 @@ pub fn Adviser.advise(edit self, game: Game) -> Hint {
   }
 
   if @planned(game) is some(leg) { return Hint { game, move: leg.move } }
-  Hint { game, move: baker.best_of(safest_moves(game), game, 0, edit atlas), is_last_resort: true }
+  move = baker.best_of(safest_moves(game), game, fresh_eyes, edit atlas)
+  Hint { game, move, is_last_resort: true }
 }
 
 // The moves that aren't red, or all of them if there are none.

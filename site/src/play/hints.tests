@@ -75,7 +75,7 @@ test "a hint keeps out of a trap that's too slow for the computer's baker to not
   set_time_limit(2m)
   game = Game(scribble(each(33, 170)))
   var adviser = Adviser(), atlas = Atlas()
-  expect leaves_baker_trapped(game, baker.choose(game, 0, edit atlas))
+  expect leaves_baker_trapped(game, baker.choose(game, fresh_eyes, edit atlas))
   hint = adviser.advise(game)
   expect hint.is_last_resort and not leaves_baker_trapped(game, hint.move)
 }
