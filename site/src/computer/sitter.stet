@@ -9,11 +9,12 @@ import ../rules/survey { Survey }
 import ../rules/trail { Trail }
 import ./routes { distances, hungry_doors, unreachable }
 
-// What the goose might do once it has eaten. He allows for both if he can.
-table Guess | goes_back: Bool | stays: Bool {
-  either    | true            | true
-  returns   | true            | false
-  settles   | false           | true
+// What a goose does when it isn't at the corner that it favors. A lured one walks to the crust. He
+// can only guess whether a free one goes back to its post, and allows for both if he can.
+table Guess | may_walk: Bool | may_stay: Bool {
+  either    | true           | true
+  walks     | true           | false
+  stays     | false          | true
 }
 
 // A goose chooses among ties, so he keeps clear of every corner that it might be on.
@@ -29,9 +30,11 @@ pub fn way_round(game: Game, post: Corner) -> Move? {
   require game.turn == :baker and not game.is_over()
 
   survey = Survey(game.village)
+
+  // With nothing left to draw the goose off its post, every guess would give the same search.
+  if game.goose == post and game.crust == :eaten { return search(game, survey, post, :stays) }
   for guess in Guess.all {
     if search(game, survey, post, guess) is some(move) { return move }
-    if game.goose == post and game.crust == :eaten { break }
   }
 
   none
@@ -86,8 +89,7 @@ fn fed_without_help(game: Game, survey: Survey) -> Fed {
 // Each step, wait or toss, with how it leaves things before the goose replies.
 fn Stage.options(self, survey: Survey, may_toss: Bool) -> List<(Move, Stage)> {
   var options = List<(Move, Stage)>()
-  exits = survey.exits[@baker]
-  for to in exits.list {
+  for to in survey.exits[@baker].list {
     if @scene.geese.has(to) { continue }
     move = if to == @baker { Move.wait } else { Move.step(to) }
     options.push((move, Stage { ..self, baker: to, fed: survey.visits[@fed][to] }))
@@ -95,7 +97,7 @@ fn Stage.options(self, survey: Survey, may_toss: Bool) -> List<(Move, Stage)> {
 
   if not may_toss or @scene.crust != :in_basket { return options }
   for to in grid.all_corners {
-    if to != @baker and not @scene.geese.has(to) and survey.exits[to].set.overlaps(exits.set) {
+    if to != @baker and not @scene.geese.has(to) and is_within_a_toss(survey, @baker, to) {
       options.push((:toss(to), Stage { ..self, scene: Scene { ..@scene, crust: :on_ground(to) } }))
     }
   }
@@ -103,22 +105,36 @@ fn Stage.options(self, survey: Survey, may_toss: Bool) -> List<(Move, Stage)> {
   options
 }
 
+// A toss goes up to two streets, so it reaches just when some corner is within a step of both ends.
+// This is `Village.is_within_two_steps`, from the survey's tables.
+fn is_within_a_toss(survey: Survey, from: Corner, to: Corner) -> Bool {
+  survey.exits[from].set.overlaps(survey.exits[to].set)
+}
+
 fn Scene.reply(self, game: Game, survey: Survey, post: Corner, guess: Guess) -> Reply {
-  var trail = Trail(game.village, post), walks = guess.goes_back, stays = guess.stays
-  geese = grid.all_corners.filter(corner => @geese.has(corner))
   if @crust is :on_ground(crust) {
+    // A goose that's eating catches nobody.
     if @geese.has(crust) {
       return Reply { danger: CornerSet.empty(), next: Scene { ..self, crust: :eaten } }
     }
 
+    // No gate changes in a plan, so wherever the goose has walked to since, it can reach the crust
+    // just if it can from where it stands in the real game.
     lure = Trail(game.village, crust)
-    if lure.steps_from(geese[0]) is not none { (trail, walks, stays) = (lure, true, false) }
+    if lure.steps_from(game.goose) is not none { return @reply_along(lure, survey, :walks) }
   }
 
+  @reply_along(Trail(game.village, post), survey, guess)
+}
+
+// The goose takes any step along the trail or stays put, as the guess allows. It stays if it has no
+// such step, and whichever it does, it could catch him a step away instead.
+fn Scene.reply_along(self, trail: Trail, survey: Survey, guess: Guess) -> Reply {
   var danger = CornerSet.empty(), next = CornerSet.empty()
-  for from in geese {
-    steps = survey.exits[from].list.filter(to => walks and trail.leads(from, to))
-    if stays or steps.is_empty() { next = next.plus(from) }
+  for from in grid.all_corners {
+    if not @geese.has(from) { continue }
+    steps = survey.exits[from].list.filter(to => guess.may_walk and trail.leads(from, to))
+    if guess.may_stay or steps.is_empty() { next = next.plus(from) }
     for to in steps { next = next.plus(to) }
     for to in survey.exits[from].list { danger = danger.plus(to) }
   }
