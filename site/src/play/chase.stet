@@ -1,5 +1,4 @@
 // The bout that's being played, and the computer's part in it.
-import router
 import ../computer/atlas { Atlas }
 import ../computer/baker
 import ../computer/goose
@@ -8,13 +7,9 @@ import ../computer/planner
 import ../rules/game { Game, Move }
 import ./sounds
 import ./hints { Adviser, Hint }
-import ../rules/postcode
 import ../rules/village { Village }
+import ../villages/address
 import ./bout { Bout, Side }
-
-// This one was picked from generated villages. It's fixed so that the first screen needs no search.
-const first_village =
-  postcode.decode("MVafXHDRBUFWRhVFSUQFFUVYAkQUkREU") else panic("it's a whole village")
 
 // This lets one piece finish moving before the other sets off.
 const computer_pause = 450ms
@@ -22,7 +17,7 @@ const computer_pause = 450ms
 // The search for par takes a moment, so a village is drawn before it starts.
 const par_pause = 400ms
 
-pub var bout = Bout(linked_village(), :baker)
+pub var bout = Bout(address.linked_village(), :baker)
 pub live village = @bout.village()
 
 // The turns in the best round that the planner finds against the computer's goose.
@@ -44,11 +39,6 @@ pub live can_toss = @bout.awaits_person() and @bout.game.moves().any(move => mov
 
 // One button stands for both of these, though the goose always eats without a press.
 pub live wait_or_eat = if @bout.game.allows(:eat) { Move.eat } else { Move.wait }
-
-// The village that the page's address stands for.
-pub fn linked_village() -> Village {
-  postcode.decode(router.query("village") else return first_village) else first_village
-}
 
 pub fn start_in(village: Village) {
   if village != @village { @par = none }

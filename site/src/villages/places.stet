@@ -1,5 +1,4 @@
-// Which village the page shows. The address holds the whole map, so a reload or a link keeps it.
-import browser
+// Which village the page shows, the ones before it, and the saved drawing.
 import router
 import storage
 import extra/undo { History }
@@ -8,6 +7,7 @@ import ../rules/village { Village }
 import ../computer/generator
 import ../play/chase
 import ../rules/postcode
+import ./address
 
 // This gives the page time to say that it's busy.
 const paint_pause = 50ms
@@ -33,14 +33,7 @@ fn current() -> Version { Version { village: chase.village, replaced: @replaced 
 fn show(version: Version) {
   @replaced = version.replaced
   chase.start_in(version.village)
-  update_address()
-}
-
-// This needs no pause, since the router keeps within the browsers' limits on changes of address.
-fn update_address() {
-  if chase.village != chase.linked_village() {
-    router.replace("?village={postcode.encode(chase.village)}")
-  }
+  address.update(chase.village)
 }
 
 fn save_and_show(village: Village) {
@@ -81,11 +74,11 @@ pub fn reopen_drawing() { revise(postcode.decode(@drawing.value) else return) }
 task keep_address {
   restart on router.url
 
-  update_address()
+  address.update(chase.village)
 }
 
 task report_damaged_link {
-  if router.query("village") is some(code) and postcode.decode(code) is none {
+  if address.is_damaged() {
     toasts.show("That link's map is damaged, so here is another village.", kind: :warning)
   }
 }
@@ -102,8 +95,7 @@ pub action find_new_village() {
 pub action copy_link() {
   skip if running
 
-  link = "{window.origin}{window.location.pathname}?village={postcode.encode(chase.village)}"
-  if await Clipboard.write(link) {
+  if await Clipboard.write(address.link_to(chase.village)) {
     toasts.show("Copied a link to this village.", kind: :success)
   } else {
     toasts.show("This browser wouldn't copy it. The address bar has the same link.", kind: :warning)
