@@ -12,6 +12,7 @@ import ./draw/easel
 import ./draw/tools
 import ./villages/signpost { Signpost }
 import ./map/board { Board }
+import ./play/aim
 import ./play/chase
 import ./play/flourishes { Ending, Honk }
 import ./play/sounds
@@ -30,7 +31,7 @@ var listener = shortcuts.Listener()
 
 fn switch_to(chosen: Mode) {
   easel.put_down()
-  chase.stop_aiming()
+  aim.stop()
   @mode = chosen
 }
 

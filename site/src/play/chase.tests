@@ -2,6 +2,7 @@
 // controls make the moves that they name.
 import random
 import test_tabs { BrowserTab, css, open_tab }
+import ../rules/game { Game }
 import ../rules/samples { scribble }
 import ../screen {
   control_for, expect_chase, expect_rings, heading, needs_no_press, open_hamlet, open_village,

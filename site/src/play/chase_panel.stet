@@ -2,24 +2,28 @@
 import icons { Icon }
 import ../control { Control }
 import ../map/figures { Crust, Loaf, Portrait }
-import ../rules/game { Move, turn_limit }
+import ../rules/game { turn_limit }
 import ../rules/traps { leaves_baker_trapped, shading }
 import ../rules/village { house_count }
+import ./advice
+import ./aim
+import ./autoplay
 import ./bout { Bout, Side }
 import ./chase
 import ./commentary
+import ./par
 
 pub view ChasePanel() {
   task make_due_move {
     restart on chase.bout
 
-    await chase.make_due_move()
+    await autoplay.make_due_move()
   }
 
   task find_par {
     restart on chase.village
 
-    await chase.find_par()
+    await par.find()
   }
 
   <div class="field">
@@ -37,15 +41,11 @@ pub view ChasePanel() {
     <Tally bout={chase.bout}/>
   </div>
   <div class="buttons">
-    <WaitButton bout={chase.bout} move={chase.wait_or_eat}/>
-    <Control
-      is_enabled={chase.can_toss}
-      aria-pressed={chase.is_aiming}
-      on.press={chase.toggle_aim()}
-    >
+    <WaitButton bout={chase.bout}/>
+    <Control is_enabled={aim.can_toss} aria-pressed={aim.is_on} on.press={aim.toggle()}>
       <Icon name={icons.redo}/>"Toss"
     </Control>
-    <Control is_enabled={chase.bout.awaits_person()} on.press={chase.ask_for_hint()}>
+    <Control is_enabled={chase.bout.awaits_person()} on.press={advice.ask()}>
       <Icon name={icons.lightbulb}/>"Hint"
     </Control>
     <Control is_enabled={chase.bout.can_undo()} on.press={chase.undo()}>
@@ -57,18 +57,20 @@ pub view ChasePanel() {
   </div>
 }
 
-view WaitButton(bout: Bout, move: Move) {
-  live is_enabled = bout.awaits_person() and bout.game.allows(move)
-  live is_risky = @is_enabled and leaves_baker_trapped(bout.game, move)
+// It reads Eat while a meal is due, but can't be pressed then, since the goose eats by itself.
+view WaitButton(bout: Bout) {
+  live is_enabled = bout.awaits_person() and bout.game.allows(:wait)
+  live is_risky = @is_enabled and leaves_baker_trapped(bout.game, :wait)
+  live is_meal_due = bout.game.allows(:eat)
 
   <Control
     is_enabled={@is_enabled}
     class.risky={@is_risky}
     aria-description={if @is_risky { commentary.caution }}
-    on.press={chase.attempt(move)}
+    on.press={chase.attempt(:wait)}
   >
-    <Icon name={if move == :eat { icons.utensils } else { icons.hourglass }}/>
-    {commentary.label(bout.game, move)}
+    <Icon name={if @is_meal_due { icons.utensils } else { icons.hourglass }}/>
+    {commentary.label(bout.game, if @is_meal_due { :eat } else { :wait })}
   </Control>
 }
 
@@ -79,9 +81,9 @@ view Status(bout: Bout) {
     <Portrait game={bout.game}/>
     <h2 class.long={bout.automatic_move() is not none}>{commentary.headline(bout)}</h2>
     <p class="latest">
-      if chase.hint is some(hint) {
+      if advice.hint is some(hint) {
         {hint.words(can_undo: bout.can_undo())}
-      } else if chase.is_aiming {
+      } else if aim.is_on {
         "Press a ring to toss the crust there, or Toss again to cancel."
       } else if bout.turns.last() is some(turn) {
         {commentary.report(turn)}
@@ -138,7 +140,7 @@ view Tally(bout: Bout) {
       <dt>"Turns"</dt><dd class="turns">"{bout.game.turns_taken(:baker)} of {turn_limit}"</dd>
     </div>
     if bout.side == :baker {
-      <div><dt>"Par"</dt><dd class="par">{chase.par.map(turns => "{turns}") else "–"}</dd></div>
+      <div><dt>"Par"</dt><dd class="par">{par.turns.map(turns => "{turns}") else "–"}</dd></div>
     }
   </dl>
 }

@@ -4,6 +4,7 @@ import ../map/layout { Point, position }
 import ../villages/places
 import ./chase
 import ./commentary
+import ./par
 
 // This is as long as the honk's animation.
 const honk_time = 1.3s
@@ -47,7 +48,7 @@ pub view Ending() {
   <div class="ending card" class.high={position(chase.bout.game.baker).percent_down() > 50.0}>
     <Portrait game={chase.bout.game}/>
     <div class="stack">
-      <p>{commentary.epilogue(chase.bout, chase.par)}</p>
+      <p>{commentary.epilogue(chase.bout, par.turns)}</p>
       <div class="row">
         <button class="primary" on.click={chase.start_over()}>"Play again"</button>
         <button aria-busy={places.find_new_village.running} on.click={places.find_new_village()}>

@@ -2,6 +2,8 @@
 import widgets/shortcuts { Command }
 import ../map/layout { middle, position }
 import ../rules/grid { Direction }
+import ./advice
+import ./aim
 import ./chase
 import ./move_targets
 
@@ -49,18 +51,18 @@ pub fn run(chosen: Action, is_repeat: Bool) {
   from = chase.bout.game.mover()
   match chosen {
     // Someone who's aiming would mean these for the crust, and lose a turn.
-    :step(_) | :step_and_shut(_) if chase.is_aiming => {}
+    :step(_) | :step_and_shut(_) if aim.is_on => {}
     :step(way) => chase.attempt(:step(grid.neighbor(from, way) else return))
     :step_and_shut(way) => chase.attempt(:step_and_shut(grid.neighbor(from, way) else return))
     :toss => {
-      chase.toggle_aim()
+      aim.toggle()
       move_targets.focus_a_toss()
     }
-    :cancel => chase.stop_aiming()
+    :cancel => aim.stop()
     :honk => honk_nearest_gate()
     :wait => chase.attempt(:wait)
     :hint => {
-      chase.ask_for_hint()
+      advice.ask()
       move_targets.focus_a_toss()
     }
     :undo => chase.undo()

@@ -4,6 +4,8 @@ import ../map/target { Target }
 import ../rules/game { Game, Move }
 import ../rules/grid { Corner, Lane, lane_between }
 import ../rules/traps { leaves_baker_trapped }
+import ./advice
+import ./aim
 import ./chase
 import ./commentary
 import ./tags
@@ -15,7 +17,7 @@ pub view MoveTargets() {
   sides = tags.sides(game, game.moves().filter_map(move => gate_of(game, move)))
 
   for move in game.moves() key commentary.label(game, move) {
-    if (move is :toss(_)) != chase.is_aiming { continue }
+    if (move is :toss(_)) != aim.is_on { continue }
     at = place(game, move) else continue
     is_risky = leaves_baker_trapped(game, move)
     <Target
@@ -24,7 +26,7 @@ pub view MoveTargets() {
       class="move"
       class.at-gate={move is :step_and_shut(_) | :honk(_)}
       class.toss={move is :toss(_)}
-      class.hinted={chase.hint?.move == move}
+      class.hinted={advice.hint?.move == move}
       class.risky={is_risky}
       aria-label={commentary.label(game, move)}
       aria-description={if is_risky { commentary.caution }}
@@ -51,9 +53,9 @@ fn toss_ring(to: Corner) -> HtmlName { "toss-{grid.name(to)}" }
 
 // Saves someone at the keyboard from tabbing all the way back to the map.
 pub fn focus_a_toss() {
-  if not chase.is_aiming { return }
+  if not aim.is_on { return }
   tosses = chase.bout.game.moves().filter(move => move is :toss(_))
-  if tosses.min_by(move => chase.hint?.move != move) is some(:toss(to)) {
+  if tosses.min_by(move => advice.hint?.move != move) is some(:toss(to)) {
     Window.focus(toss_ring(to))
   }
 }
