@@ -59,13 +59,14 @@ fn Chart.catch_in(edit self, game: Game) -> Int? {
 
     timetable = @timetables[crust]
     return match game.turn {
-      :baker => timetable.turns_left(@solution.survey, game.fed, game.baker, game.goose)
+      :baker =>
+        timetable.turns_to_catch_after_his_move(@solution.survey, game.fed, game.baker, game.goose)
       :goose => timetable.turns_to_catch(game.fed, game.baker, game.goose)
     }
   }
 
   match game.turn {
-    :baker => @solution.turns_left(game.fed, game.baker, game.goose)
+    :baker => @solution.turns_to_catch_after_his_move(game.fed, game.baker, game.goose)
     :goose => @solution.turns_to_catch(game.fed, game.baker, game.goose)
   }
 }

@@ -20,12 +20,12 @@ test "it keeps the shading's promise, against a baker who leaves the gates alone
   moves: MoveCount,
 ) {
   var game = wandered(seed, moves), atlas = Atlas(), rng = random.new(seed)
-  var turns_left = shading(game)[game.baker] else return
+  var turns_to_catch = shading(game)[game.baker] else return
   while not game.is_over() {
     if game.turn == :goose {
       game = game.after(choose(game, edit atlas))
-      turns_left -= 1
-      expect turns_left >= 0
+      turns_to_catch -= 1
+      expect turns_to_catch >= 0
     } else {
       game = game.after(rng.choice(game.moves().filter(move => move is :step(_))) else :wait)
     }

@@ -5,11 +5,11 @@ import ../rules/game { Game }
 import ../rules/grid { Lane }
 
 // The numbers say about where the middle of a phone's tag is, from the middle of its lane.
-pub table Side | across: F64 | down: F64 {
-  left         | -70.0       | 0.0
-  right        | 70.0        | 0.0
-  below        | 0.0         | 50.0
-  above        | 0.0         | -60.0
+pub table TagSide | across: F64 | down: F64 {
+  left            | -70.0       | 0.0
+  right           | 70.0        | 0.0
+  below           | 0.0         | 50.0
+  above           | 0.0         | -60.0
 }
 
 // How far the middle of a tag has to be from a gate's or another tag's, across or else down.
@@ -17,12 +17,12 @@ const gate_room = Point { x: 55.0, y: 45.0 }
 const tag_room = Point { x: 85.0, y: 45.0 }
 
 // Gives a side to each of these gates that has room on one.
-pub fn sides(game: Game, tagged: [Lane]) -> Map<Lane, Side> {
+pub fn sides(game: Game, tagged: [Lane]) -> Map<Lane, TagSide> {
   gates = game.village.lanes_with(:open_gate) + game.village.lanes_with(:shut_gate)
-  var sides = Map<Lane, Side>()
+  var sides = Map<Lane, TagSide>()
   for lane in tagged {
     is_level = grid.row(lane.low) == grid.row(lane.high)
-    choices: List<Side> = if is_level { [:below, :above] } else { [:left, :right] }
+    choices: List<TagSide> = if is_level { [:below, :above] } else { [:left, :right] }
     free = choices.filter(side => {
       at = spot(lane, side)
       is_on_map(at)
@@ -38,7 +38,7 @@ pub fn sides(game: Game, tagged: [Lane]) -> Map<Lane, Side> {
   sides
 }
 
-fn spot(lane: Lane, side: Side) -> Point {
+fn spot(lane: Lane, side: TagSide) -> Point {
   Point { x: middle(lane).x + side.across, y: middle(lane).y + side.down }
 }
 

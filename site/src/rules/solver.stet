@@ -164,7 +164,12 @@ pub fn Solution.turns_to_catch(self, fed: Fed, baker: Corner, goose: Corner) -> 
 }
 
 // The same, when it's the baker who moves next.
-pub fn Solution.turns_left(self, fed: Fed, baker: Corner, goose: Corner) -> Int? {
+pub fn Solution.turns_to_catch_after_his_move(
+  self,
+  fed: Fed,
+  baker: Corner,
+  goose: Corner,
+) -> Int? {
   claim if result is some(turns) { baker_is_cornered(@village, none, fed, baker, goose, turns) }
   claim every turns: Size {
     if baker_is_cornered(@village, none, fed, baker, goose, turns) {

@@ -270,7 +270,7 @@ pub fn Timetable.turns_to_catch(self, fed: Fed, baker: Corner, goose: Corner) ->
 }
 
 // The same, when it's the baker who moves next.
-pub fn Timetable.turns_left(
+pub fn Timetable.turns_to_catch_after_his_move(
   self,
   survey: Survey,
   fed: Fed,

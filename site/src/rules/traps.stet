@@ -67,7 +67,7 @@ fn trap_at(game: Game, survey: Survey, timetable: Timetable, corner: Corner) -> 
 
   if game.is_over() or corner == game.goose { return none }
   needed = try if corner == game.baker and game.turn == :baker {
-    timetable.turns_left(survey, game.fed, corner, game.goose)
+    timetable.turns_to_catch_after_his_move(survey, game.fed, corner, game.goose)
   } else {
     timetable.turns_to_catch(after_visit(game.village, game.fed, corner), corner, game.goose)
   }
