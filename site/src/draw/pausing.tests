@@ -16,7 +16,7 @@ test "the computer's baker makes no delivery after an edit, until the chase is b
   }
 
   tab.click("Play in this village")
-  wait(400ms)
+  wait(pause - 50ms)
   expect standing(tab) == ["B2 A4", "The baker hurries on…", "0 of 60"]
   wait(100ms)
   expect standing(tab) == ["C2 A4", "Your move, goose", "1 of 60"] and tab.count(css(".fed")) == 1
@@ -69,7 +69,7 @@ test "whoever is due, and whatever is done at the easel, the move is made only a
   play(tab, controls[..controls.size - 1].map(control => control[..]))
   tab.click(controls[controls.size - 1])
   before = standing(tab)
-  wait(400ms)
+  wait(pause - 50ms)
   tab.click("Draw a village")
   starts_over = draw(tab, doing)
   wait(5s)
